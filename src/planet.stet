@@ -1,0 +1,175 @@
+// The bare planet: a geodesic ball of triangular patches, with a hair's root at every corner.
+import vectors { Vec3, vec3 }
+import ./angles { Heading }
+import ./globe { Half, Point, surface_above }
+
+// Each side of an icosahedron is cut into this many. An odd number leaves no root at a pole, where
+// east would have no meaning.
+const cuts = 9
+
+// The ball is turned this far about its axis, so that no root or patch lies right on the border.
+const spin_degrees = 17.0
+
+pub const root_count = 10 * cuts * cuts + 2
+pub const patch_count = 20 * cuts * cuts
+
+pub type RootId = Int where 0 <= it < root_count
+pub type PatchId = Int where 0 <= it < patch_count
+
+pub data Root { at: Point, east: Vec3<F64>, north: Vec3<F64> }
+
+// A seam joins two neighboring roots, and has a patch on each side.
+pub data Seam {
+  from: RootId,
+  to: RootId,
+  left: PatchId,
+  right: PatchId,
+
+  // Compasses disagree on a ball. A hair that's carried along the seam without turning arrives
+  // with this much added to its heading.
+  drift: Int,
+}
+
+pub data Patch {
+  at: Point,
+  half: Half,
+
+  // How many times east itself winds around the patch, which is only so at the poles.
+  compass_winding: Int,
+}
+
+pub type Planet {
+  pub readonly roots: List<Root>,
+  pub readonly seams: List<Seam>,
+  pub readonly patches: List<Patch>,
+}
+  claim @roots.size == root_count and @patches.size == patch_count
+  claim @patches.sum(patch => patch.compass_winding) == 2
+
+pub const planet: Planet = build()
+
+// The heading of a direction in space, as seen from this root.
+pub fn Root.heading(self, direction: Vec3<F64>) -> Heading {
+  angles.heading_of(angles.from_radians(direction.dot(@north).atan2(direction.dot(@east))))
+}
+
+pub fn Root.direction(self, heading: Heading) -> Vec3<F64> {
+  radians = angles.to_radians(heading)
+  @east * radians.cos() + @north * radians.sin()
+}
+
+fn Root.new(at: Point) -> Root {
+  east = vec3(-at.y, at.x, 0.0).normalize() else panic("no root is at a pole")
+  Root { at, east, north: at.cross(east) }
+}
+
+// Corners go counterclockwise, as seen from space.
+type Triangle = [RootId; 3]
+
+fn build() -> Planet {
+  (roots, triangles) = geodesic_ball()
+  seams = sew(roots, triangles)
+
+  // Around a patch, the drifts add up to whole turns, apart from its slight curvature.
+  var drifts = List.filled(triangles.size, 0)
+  for seam in seams {
+    drifts[seam.left] -= seam.drift
+    drifts[seam.right] += seam.drift
+  }
+
+  patches = List.filled_by(triangles.size, id => {
+    [a, b, c] = triangles[id]
+    at = surface_above(roots[a].at + roots[b].at + roots[c].at)
+    Patch { at, half: globe.half_at(at), compass_winding: angles.whole_turns(drifts[id]) }
+  })
+
+  // This runs once, as the program is built, and a ball with a hole or a fold would stop the build.
+  is_whole = roots.size == root_count and patches.size == patch_count
+  if not is_whole or patches.sum(patch => patch.compass_winding) != 2 { panic("not a closed ball") }
+  Planet { roots, seams, patches }
+}
+
+fn sew(roots: [Root], triangles: [Triangle]) -> List<Seam> {
+  var patch_left_of = Map<(RootId, RootId), PatchId>()
+  for id, corners in triangles {
+    for i in 0..3 { patch_left_of[(corners[i], corners[(i + 1) % 3])] = id }
+  }
+
+  var seams = List<Seam>()
+  for (from, to), left in patch_left_of {
+    if from > to { continue }
+    right = patch_left_of.get((to, from)) else panic("a seam has a patch on each side")
+    along = roots[to].at - roots[from].at
+    drift = angles.shortest(roots[to].heading(along) - roots[from].heading(along))
+    seams.push(Seam { from, to, left, right, drift })
+  }
+
+  seams
+}
+
+fn geodesic_ball() -> (List<Root>, List<Triangle>) {
+  var roots = List<Root>(), triangles = List<Triangle>()
+  var known = Map<[Int; 12], RootId>()
+  corners = icosahedron_corners()
+  for [a, b, c] in icosahedron_faces(corners) {
+    var grid = Map<(Int, Int), RootId>()
+    for i in 0..=cuts {
+      for j in 0..=cuts - i {
+        // A root is known by its share of each corner, on which the faces that meet there agree.
+        var shares = [0; 12]
+        shares[a] = cuts - i - j
+        shares[b] = i
+        shares[c] = j
+        if not known.has(shares) {
+          known[shares] = roots.size
+          mix = corners[a] * F64(shares[a]) + corners[b] * F64(i) + corners[c] * F64(j)
+          roots.push(Root(surface_above(mix)))
+        }
+
+        grid[(i, j)] = known[shares]
+      }
+    }
+
+    for i in 0..cuts {
+      for j in 0..cuts - i {
+        (next, above) = (grid[(i + 1, j)], grid[(i, j + 1)])
+        triangles.push([grid[(i, j)], next, above])
+        if grid.get((i + 1, j + 1)) is some(across) { triangles.push([next, across, above]) }
+      }
+    }
+  }
+
+  (roots, triangles)
+}
+
+// Half a turn about the poles maps these onto each other, so the two halves are exactly alike.
+fn icosahedron_corners() -> List<Point> {
+  golden = (1.0 + F64(5).sqrt()) / 2.0
+  spin = vectors.vec2(spin_degrees.to_radians().cos(), spin_degrees.to_radians().sin())
+  var corners = List<Point>()
+  for short in [-1.0, 1.0] {
+    for long in [-golden, golden] {
+      for corner in [vec3(0.0, short, long), vec3(short, long, 0.0), vec3(long, 0.0, short)] {
+        corners.push(surface_above(Vec3.of(corner.xy().rotate(spin), corner.z)))
+      }
+    }
+  }
+
+  corners
+}
+
+// Any three corners that are all neighbors make a face.
+fn icosahedron_faces(corners: [Point]) -> List<[Int; 3]> {
+  var faces = List<[Int; 3]>()
+  for a, p in corners {
+    for b, q in corners {
+      for c, r in corners {
+        are_neighbors = p.dot(q) > 0.0 and q.dot(r) > 0.0 and r.dot(p) > 0.0
+        is_counterclockwise = p.cross(q).dot(r) > 0.1
+        if a < b and a < c and are_neighbors and is_counterclockwise { faces.push([a, b, c]) }
+      }
+    }
+  }
+
+  faces
+}
