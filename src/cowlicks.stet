@@ -1,0 +1,75 @@
+// Finds the cowlicks in a coat, by following the hair around every patch.
+import ./angles
+import ./coat { Coat }
+import ./globe { Half, Point }
+import ./planet { patch_count, planet }
+
+// Two whorls on one half that are this close have gathered into the great cowlick.
+const gathering_degrees = 24.0
+
+pub table Kind | count: Int | title: Str {
+  whorl        | 1          | "whorl"
+  parting      | -1         | "parting"
+  great        | 2          | "great cowlick"
+}
+
+pub data Cowlick { kind: Kind, half: Half, at: Point }
+
+pub spec fn total(cowlicks: [Cowlick]) -> Int { cowlicks.sum(cowlick => cowlick.kind.count) }
+
+pub fn is_smooth(cowlicks: [Cowlick], half: Half) -> Bool {
+  cowlicks.all(cowlick => cowlick.half != half)
+}
+
+pub fn find(coat: Coat) -> List<Cowlick> {
+  claim total(result) == 2
+
+  turns = windings(coat)
+  var found = List<Cowlick>()
+  for id, winding in turns {
+    invariant total(found) == turns[..id].sum()
+
+    patch = planet.patches[id]
+    match winding {
+      0 => {}
+      1 => add_whorl(edit found, patch.half, patch.at)
+      -1 => found.push(Cowlick { kind: :parting, half: patch.half, at: patch.at })
+      else => panic("three turns of at most half a circle can't wind twice")
+    }
+  }
+
+  found
+}
+
+// For each patch, how many full turns the hair makes on a counterclockwise walk around it.
+fn windings(coat: Coat) -> List<Int> {
+  claim result.size == patch_count and result.sum() == 2
+
+  var turns = planet.patches.map(patch => patch.compass_winding)
+  for seam in planet.seams {
+    // Headings that wrap around on a seam take a turn from one side, and give it to the other.
+    invariant turns.size == patch_count and turns.sum() == 2
+
+    wraps = angles.whole_turns(coat.twist(seam))
+    turns[seam.left] -= wraps
+    turns[seam.right] += wraps
+  }
+
+  turns
+}
+
+fn add_whorl(edit found: List<Cowlick>, half: Half, at: Point) {
+  claim total(found) == total(old found) + 1
+
+  partner = found.find_where(other => {
+    other.kind == :whorl
+      and other.half == half
+      and globe.degrees_between(other.at, at) < gathering_degrees
+  })
+
+  if partner is some(index) {
+    found[index] = Cowlick { kind: :great, half, at: globe.surface_above(found[index].at + at) }
+  } else {
+    found.push(Cowlick { kind: :whorl, half, at })
+  }
+}
