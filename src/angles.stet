@@ -1,5 +1,6 @@
 // Angles are whole tenths of a degree, so that counting full turns is exact.
 import math { tau }
+import vectors { Vec2 }
 
 pub const full_turn = 3600
 pub const half_turn = 1800
@@ -7,10 +8,11 @@ pub const half_turn = 1800
 // A compass direction, counterclockwise from east.
 pub type Heading = Int where 0 <= it < full_turn
 
-pub fn heading_of(angle: Int) -> Heading { angle.floor_mod(full_turn) }
-
-pub fn from_radians(radians: F64) -> Int {
-  (radians / tau * F64(full_turn)).round().to_int() else panic("an angle is a finite number")
+// The heading of a direction that has x to the east and y to the north.
+pub fn heading_along(direction: Vec2<F64>) -> Heading {
+  turns = direction.y.atan2(direction.x) / tau
+  angle = (turns * F64(full_turn)).round().to_int() else panic("a direction is finite")
+  angle.floor_mod(full_turn)
 }
 
 pub fn to_radians(angle: Int) -> F64 { F64(angle) / F64(full_turn) * tau }

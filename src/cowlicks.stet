@@ -1,11 +1,11 @@
-// Finds the cowlicks in a coat, by following the hair around every patch.
+// Finds the cowlicks in the lie of the hair, by following it around every patch.
 import ./angles
-import ./coat { Coat }
+import ./coat { Lie }
 import ./globe { Half, Point }
 import ./planet { patch_count, planet }
 
 // Two whorls on one half that are this close have gathered into the great cowlick.
-const gathering_degrees = 24.0
+const gathering_degrees = 36.0
 
 pub table Kind | count: Int | title: Str {
   whorl        | 1          | "whorl"
@@ -21,10 +21,10 @@ pub fn is_smooth(cowlicks: [Cowlick], half: Half) -> Bool {
   cowlicks.all(cowlick => cowlick.half != half)
 }
 
-pub fn find(coat: Coat) -> List<Cowlick> {
+pub fn find(lie: Lie) -> List<Cowlick> {
   claim total(result) == 2
 
-  turns = windings(coat)
+  turns = windings(lie)
   var found = List<Cowlick>()
   for id, winding in turns {
     invariant total(found) == turns[..id].sum()
@@ -42,7 +42,7 @@ pub fn find(coat: Coat) -> List<Cowlick> {
 }
 
 // For each patch, how many full turns the hair makes on a counterclockwise walk around it.
-fn windings(coat: Coat) -> List<Int> {
+fn windings(lie: Lie) -> List<Int> {
   claim result.size == patch_count and result.sum() == 2
 
   var turns = planet.patches.map(patch => patch.compass_winding)
@@ -50,7 +50,7 @@ fn windings(coat: Coat) -> List<Int> {
     // Headings that wrap around on a seam take a turn from one side, and give it to the other.
     invariant turns.size == patch_count and turns.sum() == 2
 
-    wraps = angles.whole_turns(coat.twist(seam))
+    wraps = angles.whole_turns(lie.twist(seam))
     turns[seam.left] -= wraps
     turns[seam.right] += wraps
   }

@@ -1,26 +1,27 @@
 import math { tau }
 import random
 import vectors { vec3 }
+import ./coat { Coat }
 import ./globe { at_latitude, degrees_between }
 
 fn has_near(found: [Cowlick], kind: Kind, at: Point) -> Bool {
   found.any(cowlick => cowlick.kind == kind and degrees_between(cowlick.at, at) < 8.0)
 }
 
-fn tousled(seed: Int) -> Coat {
+fn tousled(seed: Int) -> Lie {
   var rng = random.new(seed)
-  Coat.along(_ => vec3(rng.normal(), rng.normal(), rng.normal()))
+  Coat.along(_ => vec3(rng.normal(), rng.normal(), rng.normal())).lie()
 }
 
 test "hair that circles an axis has a whorl at each end of it" {
   axis = each(vec3(0.0, 0.0, 1.0), at_latitude(30.0, 70.0), at_latitude(-5.0, -120.0))
-  found = find(Coat.along(point => axis.cross(point)))
+  found = find(Coat.along(point => axis.cross(point)).lie())
   expect found.size == 2
   expect has_near(found, :whorl, axis) and has_near(found, :whorl, axis * -1.0)
 }
 
 test "hair that runs downhill has whorls at two peaks and two pits, and partings at two passes" {
-  found = find(Coat.along(point => vec3(point.x, 0.0, -point.z)))
+  found = find(Coat.along(point => vec3(point.x, 0.0, -point.z)).lie())
   expect found.size == 6
   for side in [-1.0, 1.0] {
     expect has_near(found, :whorl, vec3(side, 0.0, 0.0))
@@ -31,13 +32,13 @@ test "hair that runs downhill has whorls at two peaks and two pits, and partings
 
 test "the great cowlick is found where it was put, and the other half is smooth" {
   at = at_latitude(each(-50.0, 0.0, 35.0), each(-90.0, 50.0))
-  found = find(Coat.with_great_cowlick(at, at.cross(vec3(0.0, 0.6, 0.8))))
+  found = find(Coat.with_great_cowlick(at, at.cross(vec3(0.0, 0.6, 0.8))).lie())
   expect found.size == 1 and has_near(found, :great, at)
   expect not is_smooth(found, globe.half_at(at)) and is_smooth(found, globe.half_at(at).other())
 }
 
 test "two whorls gather only if they're close, and on one half" {
-  (longitude, kinds) = each((20.0, "great"), (40.0, "whorl whorl"), (-5.0, "whorl whorl"))
+  (longitude, kinds) = each((40.0, "great"), (42.0, "whorl whorl"), (-5.0, "whorl whorl"))
   var found = List<Cowlick>()
   for at in [at_latitude(0.0, 5.0), at_latitude(0.0, longitude)] {
     add_whorl(edit found, globe.half_at(at), at)
@@ -54,11 +55,11 @@ test "even tousled hair totals two" (seed: Int) {
 
 // This walks around each patch in space, with none of the drifts and compass windings.
 test "windings agree with a plain walk around each patch" (seed: Int) {
-  coat = tousled(seed)
+  lie = tousled(seed)
   var walked = List.filled(patch_count, 0.0), is_too_close_to_call = Set<Int>()
   for seam in planet.seams {
-    from = planet.roots[seam.from].direction(coat.hairs[seam.from])
-    to = planet.roots[seam.to].direction(coat.hairs[seam.to])
+    from = planet.roots[seam.from].direction(lie.headings[seam.from])
+    to = planet.roots[seam.to].direction(lie.headings[seam.to])
     for (id, a, b) in [(seam.left, from, to), (seam.right, to, from)] {
       up = planet.patches[id].at
       turn = a.cross(b).dot(up).atan2(a.dot(b) - a.dot(up) * b.dot(up))
@@ -70,7 +71,7 @@ test "windings agree with a plain walk around each patch" (seed: Int) {
   }
 
   expect is_too_close_to_call.size < 60
-  for id, winding in windings(coat) {
+  for id, winding in windings(lie) {
     expect is_too_close_to_call.has(id) or walked[id].is_near(F64(winding), 1e-6)
   }
 }

@@ -1,5 +1,5 @@
 // The bare planet: a geodesic ball of triangular patches, with a hair's root at every corner.
-import vectors { Vec3, vec3 }
+import vectors { Vec2, Vec3, vec2, vec3 }
 import ./angles { Heading }
 import ./globe { Half, Point, surface_above }
 
@@ -48,9 +48,13 @@ pub type Planet {
 
 pub const planet: Planet = build()
 
-// The heading of a direction in space, as seen from this root.
+// How far a direction in space goes east and north, as seen from this root.
+pub fn Root.flatten(self, direction: Vec3<F64>) -> Vec2<F64> {
+  vec2(direction.dot(@east), direction.dot(@north))
+}
+
 pub fn Root.heading(self, direction: Vec3<F64>) -> Heading {
-  angles.heading_of(angles.from_radians(direction.dot(@north).atan2(direction.dot(@east))))
+  angles.heading_along(@flatten(direction))
 }
 
 pub fn Root.direction(self, heading: Heading) -> Vec3<F64> {
@@ -145,7 +149,7 @@ fn geodesic_ball() -> (List<Root>, List<Triangle>) {
 // Half a turn about the poles maps these onto each other, so the two halves are exactly alike.
 fn icosahedron_corners() -> List<Point> {
   golden = (1.0 + F64(5).sqrt()) / 2.0
-  spin = vectors.vec2(spin_degrees.to_radians().cos(), spin_degrees.to_radians().sin())
+  spin = vec2(spin_degrees.to_radians().cos(), spin_degrees.to_radians().sin())
   var corners = List<Point>()
   for short in [-1.0, 1.0] {
     for long in [-golden, golden] {
