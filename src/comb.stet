@@ -1,0 +1,67 @@
+// A comb stroke, and what it does to the hair.
+import ./coat { Coat }
+import ./globe { Half, Point, Spot }
+import ./planet { planet }
+
+// A stroke is made in this many legs, and the coat settles a little during each.
+pub const legs_per_stroke = 4
+pub type Leg = Int where 0 <= it < legs_per_stroke
+
+// The comb presses this many times along a leg, so that it leaves no gaps.
+const presses_per_leg = 3
+
+// How near the rim of their map a keeper may stand.
+const footing = 0.97
+
+// `reach` is in degrees. `grip` is how much of a hair's old lie is combed out by one press.
+pub table Touch | reach: F64 | grip: F64 {
+  firm          | 28.0       | 0.6
+  light         | 10.0       | 0.05
+}
+
+// The path is on the map of whoever makes the stroke, so it can be made on either half.
+pub type Stroke { pub readonly path: [Spot; legs_per_stroke + 1], pub readonly touch: Touch }
+
+// Follows `route` from 0 to 1. Where that would leave the keeper's half, it follows the border.
+pub fn Stroke.along(touch: Touch, route: fn(F64) -> Spot) -> Stroke {
+  var path = [route(0.0); legs_per_stroke + 1]
+  for i in 0..=legs_per_stroke {
+    spot = route(F64(i) / F64(legs_per_stroke))
+    path[i] = if spot.length() > footing { spot * (footing / spot.length()) } else { spot }
+  }
+
+  Stroke { path, touch }
+}
+
+pub fn Stroke.straight(touch: Touch, from: Spot, to: Spot) -> Stroke {
+  Stroke.along(touch, progress => from.mix(to, progress))
+}
+
+pub fn Stroke.reversed(self) -> Stroke {
+  var path = @path
+  path.reverse()
+  Stroke { path, touch: @touch }
+}
+
+// Makes one leg of the stroke, on `half`. Near the border, the comb reaches over it.
+pub fn Stroke.pull(self, edit coat: Coat, half: Half, leg: Leg) {
+  coat.settle()
+  (from, to) = (half.to_globe(@path[leg]), half.to_globe(@path[leg + 1]))
+  axis = from.cross(to).normalize() else return  // A comb that isn't moving turns no hair.
+  for i in 0..presses_per_leg {
+    at = globe.surface_above(from.mix(to, (F64(i) + 0.5) / F64(presses_per_leg)))
+    press(edit coat, at, axis, @touch)
+  }
+}
+
+// Turns the hairs around `at` the way that the comb is going, which is around `axis`.
+fn press(edit coat: Coat, at: Point, axis: Point, touch: Touch) {
+  edge = touch.reach.to_radians().cos()
+  for id, root in planet.roots {
+    nearness = (root.at.dot(at) - edge) / (1.0 - edge)
+    if nearness > 0.0 {
+      combed = root.flatten(axis.cross(root.at))
+      coat.hairs[id] = coat.hairs[id].mix(combed, touch.grip * nearness)
+    }
+  }
+}
