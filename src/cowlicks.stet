@@ -21,6 +21,13 @@ pub fn is_smooth(cowlicks: [Cowlick], half: Half) -> Bool {
   cowlicks.all(cowlick => cowlick.half != half)
 }
 
+// The cowlick that's nearest the middle of `half`. It's on that half unless the half is smooth.
+pub fn nearest(cowlicks: [Cowlick], half: Half) -> Cowlick {
+  claim any cowlick in cowlicks { identical(cowlick, result) }
+
+  cowlicks.max_by(cowlick => half.depth(cowlick.at)) else panic("there's always a cowlick")
+}
+
 pub fn find(lie: Lie) -> List<Cowlick> {
   claim total(result) == 2
 

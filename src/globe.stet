@@ -22,6 +22,9 @@ pub fn half_at(point: Point) -> Half {
   if point.y < 0.0 { :west } else { :east }
 }
 
+// 1 at the middle of this half, 0 on the border, and -1 at the middle of the other.
+pub fn Half.depth(self, point: Point) -> F64 { @facing * point.y }
+
 pub fn Half.to_globe(self, spot: Spot) -> Point {
   angle = spot.length() * pi / 2.0
   across = spot.normalize_or_zero() * angle.sin()

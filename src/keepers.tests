@@ -1,0 +1,72 @@
+import vectors { vec3 }
+import ./angles
+import ./coat { Coat }
+
+type Tenths = Int where -13 <= it <= 13
+
+fn view_of(half: Half, tufts: [Spot], round: Size = 0, last_stroke: Stroke? = none) -> View {
+  whorls = tufts.map(tuft => {
+    at = half.to_globe(tuft)
+    Cowlick { kind: :whorl, half: globe.half_at(at), at }
+  })
+
+  View { half, round, cowlicks: whorls, last_stroke }
+}
+
+// How many hairs end up visibly turned, compared with leaving the coat alone.
+fn hairs_turned(stroke: Stroke) -> Int {
+  var combed = Coat.along(point => vec3(0.6, 0.0, 0.8).cross(point))
+  var left_alone = copy combed
+  for leg in 0..comb.legs_per_stroke {
+    stroke.pull(edit combed, :west, leg)
+    left_alone.settle()
+  }
+
+  (a, b) = (combed.lie().headings, left_alone.lie().headings)
+  List.filled_by(a.size, id => angles.shortest(a[id] - b[id])).count(turn => turn.abs() > 100)
+}
+
+test "Esther brushes due east, on either half and in every round" {
+  half = each(Half.all)
+  stroke = Keeper.esther.choose(view_of(half, [vec2(0.3, 0.3)], round: each(0..18)))
+  for leg in 0..comb.legs_per_stroke {
+    (from, to) = (half.to_globe(stroke.path[leg]), half.to_globe(stroke.path[leg + 1]))
+    expect from.z.is_near(to.z, 1e-9) and from.cross(to).z > 0.1
+  }
+}
+
+test "Chase combs through the nearest tuft" {
+  near = each(vec2(0.0, 0.0), vec2(-0.4, 0.3), vec2(0.1, -0.8))
+  stroke = Keeper.chase.choose(view_of(each(Half.all), [vec2(0.9, 0.0), near, vec2(0.0, 1.5)]))
+  (from, to) = (stroke.path[0], stroke.path[comb.legs_per_stroke])
+  expect ((near - from).length() + (to - near).length()).is_near((to - from).length(), 1e-6)
+}
+
+test "Chase runs to the border after a tuft that's beyond it" {
+  stroke = Keeper.chase.choose(view_of(:east, [vec2(0.0, 1.4), vec2(-1.2, 0.0)]))
+  expect (stroke.path[comb.legs_per_stroke] - vec2(-0.97, 0.0)).length() < 1e-6
+}
+
+test "Echo makes the last stroke again, or a plain one if there's none" (touch: comb.Touch) {
+  last = Stroke.straight(touch, vec2(0.1, 0.7), vec2(-0.3, 0.2))
+  expect Keeper.echo.choose(view_of(:east, [vec2(0.0, 0.0)], last_stroke: last)) == last
+  expect Keeper.echo.choose(view_of(:west, [vec2(0.0, 0.0)])) == opening_stroke()
+}
+
+test "Wisp barely touches a hair, where Chase turns a great many" {
+  view = view_of(:west, [each(vec2(0.0, -0.6), vec2(-0.5, 0.2))])
+  expect hairs_turned(Keeper.wisp.choose(view)) < 10
+  expect hairs_turned(Keeper.chase.choose(view)) > 100
+}
+
+test "every keeper has a stroke that moves, wherever the tuft is" (
+  keeper: Keeper,
+  half: Half,
+  x: Tenths,
+  y: Tenths,
+  round: u8,
+) {
+  stroke = keeper.choose(view_of(half, [vec2(F64(x), F64(y)) * 0.1], round))
+  expect stroke.path.all(step => step.length() < 1.0)
+  expect (stroke.path[1] - stroke.path[0]).length() > 0.01
+}
