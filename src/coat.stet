@@ -9,12 +9,15 @@ const eye_degrees = 6.0
 
 // Each time the coat settles, hairs lean on their neighbors this often, and this hard. Above 1/6
 // they would overshoot, since a hair has six neighbors.
-const settling_passes = 10
+const settling_passes = 4
 const lean = 0.16
 
 // The share of its firmness that a hair keeps. Fresh strokes outweigh stale ones, which is what
 // lets a keeper push back a cowlick that the other has pressed into their half.
-const firmness_kept = 0.75
+const firmness_kept = 0.85
+
+// How far the hair creeps back toward a great cowlick, each time that it settles.
+const homesickness = 0.55
 
 // The way that a hair points, with x to the east and y to the north. Its length is how firmly it's
 // set, from 0 for loose to 1 for just combed.
@@ -50,19 +53,39 @@ const drifts: List<Vec2<F64>> = planet.seams.map(seam => {
   vec2(angles.to_radians(seam.drift).cos(), angles.to_radians(seam.drift).sin())
 })
 
-// Every hair leans toward its neighbors, so firm ones sway loose ones, and then loosens a little.
 pub fn Coat.settle(edit self) {
-  for _ in 0..settling_passes {
-    before = copy @hairs
-    for id, seam in planet.seams {
-      drift = drifts[id]
-      pull = (before[seam.from].rotate(drift) - before[seam.to]) * lean
-      @hairs[seam.to] += pull
-      @hairs[seam.from] -= pull.rotate(vec2(drift.x, -drift.y))
-    }
+  for _ in 0..settling_passes { @lean_on_neighbors() }
+  @creep_home()
+  for edit hair in @hairs { hair = hair * firmness_kept }
+}
+
+// Every hair leans toward its neighbors, so firm ones sway loose ones.
+fn Coat.lean_on_neighbors(edit self) {
+  before = copy @hairs
+  for id, seam in planet.seams {
+    drift = drifts[id]
+    pull = (before[seam.from].rotate(drift) - before[seam.to]) * lean
+    @hairs[seam.to] += pull
+    @hairs[seam.from] -= pull.rotate(vec2(drift.x, -drift.y))
+  }
+}
+
+// The hair grew as one great cowlick, and creeps toward whichever one is most like the way that it
+// lies now. This is what draws whorls together again.
+fn Coat.creep_home(edit self) {
+  var sweep = Vec3<F64>.zero(), spin = Vec3<F64>.zero()
+  for id, root in planet.roots {
+    hair = root.east * @hairs[id].x + root.north * @hairs[id].y
+    sweep += hair
+    spin += root.at.cross(hair)
   }
 
-  for edit hair in @hairs { hair = hair * firmness_kept }
+  // A great cowlick's hair sweeps one way and spins about another, equally hard and at right
+  // angles to it and to each other. A coat that only sweeps or only spins is no nearer any one.
+  at = spin.cross(sweep).normalize() else return
+  toward = (sweep + at.cross(spin)) * (1.5 / F64(root_count))
+  home = Coat.with_great_cowlick(at, toward)
+  for id, edit hair in @hairs { hair = hair.mix(home.hairs[id], homesickness) }
 }
 
 pub fn Coat.lie(self) -> Lie {

@@ -23,3 +23,12 @@ test "the great cowlick stays where it is if nobody combs it" {
   [cowlick] = cowlicks.find(coat.lie()) else panic("it should be the only one")
   expect cowlick.kind == :great and globe.degrees_between(cowlick.at, at) < 8.0
 }
+
+test "two whorls gather themselves up if nobody combs them" {
+  (at, toward) = (globe.at_latitude(0.0, -90.0), vec3(0.0, 0.0, 1.0))
+  var coat = Coat.along(point => dipole(at, toward, point) + dipole(at * -1.0, toward, point) * 0.3)
+  expect cowlicks.find(coat.lie()).map(found => found.kind) == [:whorl, :whorl]
+
+  for _ in 0..8 { coat.settle() }
+  expect cowlicks.find(coat.lie()).map(found => found.kind) == [:great]
+}

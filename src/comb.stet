@@ -11,25 +11,26 @@ pub type Leg = Int where 0 <= it < legs_per_stroke
 const presses_per_leg = 3
 
 // How near the rim of their map a keeper may stand.
-const footing = 0.97
+pub const footing = 0.97
 
 // `reach` is in degrees. `grip` is how much of a hair's old lie is combed out by one press.
 pub table Touch | reach: F64 | grip: F64 {
-  firm          | 28.0       | 0.6
-  light         | 10.0       | 0.05
+  firm          | 28.0       | 0.3
+  light         | 10.0       | 0.03
 }
 
 // The path is on the map of whoever makes the stroke, so it can be made on either half.
 pub type Stroke { pub readonly path: [Spot; legs_per_stroke + 1], pub readonly touch: Touch }
 
+// The nearest that a keeper can get to `spot`.
+pub fn within_reach(spot: Spot) -> Spot {
+  if spot.length() > footing { spot * (footing / spot.length()) } else { spot }
+}
+
 // Follows `route` from 0 to 1. Where that would leave the keeper's half, it follows the border.
 pub fn Stroke.along(touch: Touch, route: fn(F64) -> Spot) -> Stroke {
   var path = [route(0.0); legs_per_stroke + 1]
-  for i in 0..=legs_per_stroke {
-    spot = route(F64(i) / F64(legs_per_stroke))
-    path[i] = if spot.length() > footing { spot * (footing / spot.length()) } else { spot }
-  }
-
+  for i in 0..=legs_per_stroke { path[i] = within_reach(route(F64(i) / F64(legs_per_stroke))) }
   Stroke { path, touch }
 }
 

@@ -1,4 +1,5 @@
 // The keepers, and how each one chooses a stroke.
+import random { Rng }
 import vectors { vec2 }
 import ./comb { Stroke }
 import ./cowlicks { Cowlick }
@@ -14,17 +15,17 @@ pub table Keeper | title: Str | habit: Str {
 // What a keeper knows when their turn comes.
 pub data View {
   half: Half,
-  round: Size,  // How many strokes this keeper has made today.
   cowlicks: List<Cowlick>,
   last_stroke: Stroke?,  // The other keeper's, on the other keeper's map.
 }
 
-pub fn Keeper.choose(self, view: View) -> Stroke {
+// `whim` keeps the keepers from falling into a rut, and making the same two strokes all day.
+pub fn Keeper.choose(self, view: View, edit whim: Rng) -> Stroke {
   match self {
-    :esther => brush_east(view.round)
-    :chase => run_at(nearest_tuft(view))
+    :esther => brush_east(edit whim)
+    :chase => run_at(nearest_tuft(view), edit whim)
     :echo => view.last_stroke else opening_stroke()
-    :wisp => pat(nearest_tuft(view))
+    :wisp => pat(nearest_tuft(view), edit whim)
   }
 }
 
@@ -35,28 +36,36 @@ fn nearest_tuft(view: View) -> Spot {
 // For a keeper who answers the last stroke, when there hasn't been one.
 fn opening_stroke() -> Stroke { Stroke.straight(:firm, vec2(0.0, -0.5), vec2(0.0, 0.5)) }
 
-// One row of latitude after another, like mowing a lawn.
-fn brush_east(round: Size) -> Stroke {
-  rows = [0.0, 25.0, 50.0, -50.0, -25.0]
-  latitude = rows[round % rows.size]
+fn give_or_take(most: F64, edit whim: Rng) -> F64 { (2.0 * whim.float() - 1.0) * most }
+
+// The way from the middle of the map toward `tuft`, give or take a little.
+fn roughly_toward(tuft: Spot, edit whim: Rng) -> Spot {
+  error = give_or_take(0.8, edit whim)
+  (tuft.normalize() else vec2(1.0, 0.0)).rotate(vec2(error.cos(), error.sin()))
+}
+
+fn brush_east(edit whim: Rng) -> Stroke {
+  latitude = give_or_take(55.0, edit whim)
+  start = 35.0 + give_or_take(25.0, edit whim)
 
   // Both maps are drawn alike, so a row of the east half serves for either.
   Stroke.along(:firm, progress => {
-    Half.east.to_map(globe.at_latitude(latitude, 30.0 + 120.0 * progress))
+    Half.east.to_map(globe.at_latitude(latitude, start + 110.0 * progress))
   })
 }
 
 // Takes a run-up, and combs through the tuft toward the border. If the tuft is already over the
 // border, the run ends there.
-fn run_at(tuft: Spot) -> Stroke {
-  outward = tuft.normalize() else vec2(1.0, 0.0)
-  finish = min(tuft.length() + 0.5, 1.0)
-  Stroke.straight(:firm, outward * (finish - 1.2), outward * finish)
+fn run_at(tuft: Spot, edit whim: Rng) -> Stroke {
+  way = roughly_toward(tuft, edit whim)
+  target = comb.within_reach(tuft)
+  past = min(comb.footing - target.length(), 0.5)
+  Stroke.straight(:firm, target - way * (1.1 - past), target + way * past)
 }
 
 // A tiny stroke toward the tuft, from a polite distance.
-fn pat(tuft: Spot) -> Stroke {
-  outward = tuft.normalize() else vec2(1.0, 0.0)
-  finish = min(tuft.length(), 1.0) - 0.25
-  Stroke.straight(:light, outward * (finish - 0.15), outward * finish)
+fn pat(tuft: Spot, edit whim: Rng) -> Stroke {
+  way = roughly_toward(tuft, edit whim)
+  target = comb.within_reach(tuft)
+  Stroke.straight(:light, target - way * 0.45, target - way * 0.3)
 }

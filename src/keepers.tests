@@ -4,13 +4,18 @@ import ./coat { Coat }
 
 type Tenths = Int where -13 <= it <= 13
 
-fn view_of(half: Half, tufts: [Spot], round: Size = 0, last_stroke: Stroke? = none) -> View {
+fn view_of(half: Half, tufts: [Spot], last_stroke: Stroke? = none) -> View {
   whorls = tufts.map(tuft => {
     at = half.to_globe(tuft)
     Cowlick { kind: :whorl, half: globe.half_at(at), at }
   })
 
-  View { half, round, cowlicks: whorls, last_stroke }
+  View { half, cowlicks: whorls, last_stroke }
+}
+
+fn choice(keeper: Keeper, view: View, seed: Int = 0) -> Stroke {
+  var whim = random.new(seed)
+  keeper.choose(view, edit whim)
 }
 
 // How many hairs end up visibly turned, compared with leaving the coat alone.
@@ -26,9 +31,8 @@ fn hairs_turned(stroke: Stroke) -> Int {
   List.filled_by(a.size, id => angles.shortest(a[id] - b[id])).count(turn => turn.abs() > 100)
 }
 
-test "Esther brushes due east, on either half and in every round" {
-  half = each(Half.all)
-  stroke = Keeper.esther.choose(view_of(half, [vec2(0.3, 0.3)], round: each(0..18)))
+test "Esther brushes due east, on either half" (half: Half, seed: Int) {
+  stroke = choice(:esther, view_of(half, [vec2(0.3, 0.3)]), seed)
   for leg in 0..comb.legs_per_stroke {
     (from, to) = (half.to_globe(stroke.path[leg]), half.to_globe(stroke.path[leg + 1]))
     expect from.z.is_near(to.z, 1e-9) and from.cross(to).z > 0.1
@@ -37,26 +41,26 @@ test "Esther brushes due east, on either half and in every round" {
 
 test "Chase combs through the nearest tuft" {
   near = each(vec2(0.0, 0.0), vec2(-0.4, 0.3), vec2(0.1, -0.8))
-  stroke = Keeper.chase.choose(view_of(each(Half.all), [vec2(0.9, 0.0), near, vec2(0.0, 1.5)]))
+  stroke = choice(:chase, view_of(each(Half.all), [vec2(0.9, 0.0), near, vec2(0.0, 1.5)]))
   (from, to) = (stroke.path[0], stroke.path[comb.legs_per_stroke])
   expect ((near - from).length() + (to - near).length()).is_near((to - from).length(), 1e-6)
 }
 
 test "Chase runs to the border after a tuft that's beyond it" {
-  stroke = Keeper.chase.choose(view_of(:east, [vec2(0.0, 1.4), vec2(-1.2, 0.0)]))
+  stroke = choice(:chase, view_of(:east, [vec2(0.0, 1.4), vec2(-1.2, 0.0)]))
   expect (stroke.path[comb.legs_per_stroke] - vec2(-0.97, 0.0)).length() < 1e-6
 }
 
 test "Echo makes the last stroke again, or a plain one if there's none" (touch: comb.Touch) {
   last = Stroke.straight(touch, vec2(0.1, 0.7), vec2(-0.3, 0.2))
-  expect Keeper.echo.choose(view_of(:east, [vec2(0.0, 0.0)], last_stroke: last)) == last
-  expect Keeper.echo.choose(view_of(:west, [vec2(0.0, 0.0)])) == opening_stroke()
+  expect choice(:echo, view_of(:east, [vec2(0.0, 0.0)], last_stroke: last)) == last
+  expect choice(:echo, view_of(:west, [vec2(0.0, 0.0)])) == opening_stroke()
 }
 
 test "Wisp barely touches a hair, where Chase turns a great many" {
   view = view_of(:west, [each(vec2(0.0, -0.6), vec2(-0.5, 0.2))])
-  expect hairs_turned(Keeper.wisp.choose(view)) < 10
-  expect hairs_turned(Keeper.chase.choose(view)) > 100
+  expect hairs_turned(choice(:wisp, view)) < 10
+  expect hairs_turned(choice(:chase, view)) > 100
 }
 
 test "every keeper has a stroke that moves, wherever the tuft is" (
@@ -64,9 +68,9 @@ test "every keeper has a stroke that moves, wherever the tuft is" (
   half: Half,
   x: Tenths,
   y: Tenths,
-  round: u8,
+  seed: Int,
 ) {
-  stroke = keeper.choose(view_of(half, [vec2(F64(x), F64(y)) * 0.1], round))
+  stroke = choice(keeper, view_of(half, [vec2(F64(x), F64(y)) * 0.1]), seed)
   expect stroke.path.all(step => step.length() < 1.0)
   expect (stroke.path[1] - stroke.path[0]).length() > 0.01
 }
