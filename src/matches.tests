@@ -1,0 +1,41 @@
+test "the day is twelve hours long" { expect legs_per_day * minutes_per_leg == 12 * 60 }
+
+test "dawn finds the great cowlick alone in the west" (seed: Int) {
+  expect Frame(dawn_coat(seed)).cowlicks.map(found => (found.kind, found.half)) == [(:great, :west)]
+}
+
+test "the keepers take turns, west first" {
+  played = play(Sides { west: :wisp, east: :esther }, 1)
+  for turn, stroke in played.strokes {
+    expect stroke.touch == if turn % 2 == 0 { :light } else { :firm }
+  }
+}
+
+test "Echo's every stroke is the one before it" {
+  played = play(Sides { west: :chase, east: :echo }, 1)
+  for turn in 1..strokes_per_day by 2 { expect played.strokes[turn] == played.strokes[turn - 1] }
+}
+
+test "the recorded strokes alone lead to every recorded frame" {
+  played = play(Sides { west: :esther, east: :chase }, 2)
+  var coat = dawn_coat(2), half = Half.west, frames: List<Frame> = [Frame(coat)]
+  for stroke in played.strokes {
+    for leg in 0..legs_per_stroke {
+      stroke.pull(edit coat, half, leg)
+      frames.push(Frame(coat))
+    }
+
+    half = half.other()
+  }
+
+  expect frames == played.frames
+}
+
+test "in a day's play, the cowlick changes halves, splits and gathers itself up again" {
+  frames = play(Sides { west: :chase, east: :echo }, 1).frames
+  expect Half.all.all(half => frames.any(frame => frame.is_smooth(half)))
+  expect frames.any(frame => frame.cowlicks.any(found => found.kind == :parting))
+
+  split = frames.find_where(frame => frame.cowlicks.size > 1) else panic("it never split")
+  expect frames[split..].any(frame => frame.cowlicks.size == 1)
+}
