@@ -1,0 +1,33 @@
+test winner_of {
+  10, 5, :east => :west
+  5, 10, :west => :east
+  5, 5, :west  => :west
+  5, 5, :east  => :east
+}
+
+test hours {
+  0   => "0h 00m"
+  185 => "3h 05m"
+  720 => "12h 00m"
+}
+
+test "a match is judged as an umpire with a stopwatch would judge it" {
+  sides = each(Sides { west: :chase, east: :echo }, Sides { west: :wisp, east: :esther })
+  played = matches.play(sides, 3)
+  var watches = [0, 0], passes = 0, holder = Half.west
+  for leg in 1..=legs_per_day {
+    found = played.frames[leg].cowlicks
+    if found.all(cowlick => cowlick.half == found[0].half) {
+      watches[Int(found[0].half.other())] += 5
+      if found[0].half != holder { passes += 1 }
+      holder = found[0].half
+    }
+
+    expect Half.all.all(half => minutes_after(played, leg, half) == watches[Int(half)])
+  }
+
+  outcome = judge(played)
+  expect [outcome.west, outcome.east, outcome.passes] == [watches[0], watches[1], passes]
+  expect outcome.minutes(outcome.winner) - outcome.minutes(outcome.winner.other())
+    == outcome.margin()
+}
