@@ -12,7 +12,7 @@ pub type Outcome {
   pub readonly winner: Half,
 
   // How often all of the cowlick went over from one half to the other.
-  pub readonly passes: Int,
+  pub readonly passes: Size,
 }
   // No minute is paid to both keepers, and the winner never has less than the loser.
   claim @west + @east <= minutes_per_day

@@ -1,0 +1,39 @@
+test "each pairing is listed once from each side" {
+  names = fixtures([:wisp, :echo, :wisp, :chase]).map(sides => "{sides.west}-{sides.east}")
+  expect names.join(" ") == "wisp-echo echo-wisp wisp-chase chase-wisp echo-chase chase-echo"
+}
+
+test "a pairing's two matches are those that are played alone, with the same seed" {
+  expect play_all([:chase, :echo], 4) == [
+    scoring.judge(matches.play(Sides { west: :chase, east: :echo }, 4)),
+    scoring.judge(matches.play(Sides { west: :echo, east: :chase }, 4)),
+  ]
+}
+
+test "the standings agree with a tally kept match by match" (any_outcomes: List<Outcome>) {
+  outcomes = any_outcomes.filter(outcome => outcome.sides.west != outcome.sides.east)
+  var tally = Map<Keeper, Standing>()
+  for outcome in outcomes {
+    for (keeper, minutes, half) in [
+      (outcome.sides.west, outcome.west, Half.west),
+      (outcome.sides.east, outcome.east, Half.east),
+    ] {
+      edit row = tally.get_or_insert(keeper, Standing { keeper, minutes: 0, wins: 0, losses: 0 })
+      row.minutes += minutes
+      if outcome.winner == half { row.wins += 1 } else { row.losses += 1 }
+    }
+  }
+
+  rows = standings(outcomes)
+  expect rows.size == tally.size
+  expect Map.of(rows, row => (row.keeper, row)) == tally
+  for i in 1..rows.size {
+    expect (rows[i - 1].minutes, rows[i - 1].wins) >= (rows[i].minutes, rows[i].wins)
+  }
+}
+
+test "of equally close matches, the liveliest is chosen" (first: Outcome, rest: List<Outcome>) {
+  outcomes = [first] + rest
+  chosen = closest(outcomes)
+  expect outcomes.all(other => other.margin() > chosen.margin() or other.passes <= chosen.passes)
+}
