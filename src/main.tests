@@ -1,0 +1,36 @@
+// These tests run the real main on a simulated machine.
+import server/scenarios { CommandResult, run_command }
+
+fn with_tool(scene: fn()) { scenarios.run(main, autostart: false, scene) }
+
+test "two keepers play from both sides, and the standings are printed" with scenarios {
+  with_tool(() => {
+    expect run_command("echo chase --seed 2") == CommandResult {
+      stdout: """
+        Minutes smooth, west-east. A star marks the winner.
+        West \\ East  Chase     Echo
+        Chase        -         320-345*
+        Echo         255-390*  -
+
+        Standings after 2 matches
+           Keeper   Smooth  Won  Lost  Habit
+        1  Chase   11h 50m    1     1  chases the nearest tuft
+        2  Echo    10h 00m    1     1  copies the last stroke
+
+        The closest match was Chase (west) against Echo (east).
+        Echo won by 25 minutes, after 32 passes of the cowlick.
+
+        """,
+    }
+  })
+}
+
+test "a keeper can't play alone, and a stranger can't play" with scenarios {
+  with_tool(() => {
+    alone = "cowlick: name at least two different keepers (see --help)\n"
+    expect run_command("echo") == CommandResult { exit_code: 2, stderr: alone }
+    expect run_command("echo echo") == CommandResult { exit_code: 2, stderr: alone }
+    expect run_command("echo bob").exit_code == 2
+    expect run_command("--seed soon").exit_code == 2
+  })
+}

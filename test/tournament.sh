@@ -1,0 +1,12 @@
+#!/bin/sh
+# Plays the whole tournament with the built program.
+set -eu
+
+"$PROGRAM" > first
+grep -q '^Standings after 12 matches$' first
+
+# The same command gives the same tournament, and another seed gives another.
+"$PROGRAM" > again
+cmp first again
+"$PROGRAM" --seed -9223372036854775808 > other
+if cmp -s first other; then echo "the seed changed nothing"; exit 1; fi
