@@ -1,6 +1,8 @@
 // The keepers, and how each one chooses a stroke.
+import math { pi }
 import random { Rng }
 import vectors { vec2 }
+import ./coat { Coat }
 import ./comb { Stroke }
 import ./cowlicks { Cowlick }
 import ./globe { Half, Spot }
@@ -10,11 +12,15 @@ pub table Keeper | title: Str | habit: Str {
   chase          | "Chase"    | "chases the nearest tuft"
   echo           | "Echo"     | "copies the last stroke"
   wisp           | "Wisp"     | "barely touches a hair"
+  mary           | "Mary"     | "combs the last stroke backward"
+  doodle         | "Doodle"   | "draws curls wherever she likes"
+  sage           | "Sage"     | "thinks of three strokes, and makes the best"
 }
 
 // What a keeper knows when their turn comes.
 pub data View {
   half: Half,
+  coat: Coat,
   cowlicks: List<Cowlick>,
   last_stroke: Stroke?,  // The other keeper's, on the other keeper's map.
 }
@@ -26,6 +32,9 @@ pub fn Keeper.choose(self, view: View, edit whim: Rng) -> Stroke {
     :chase => run_at(nearest_tuft(view), edit whim)
     :echo => view.last_stroke else opening_stroke()
     :wisp => pat(nearest_tuft(view), edit whim)
+    :mary => (view.last_stroke else opening_stroke()).reversed()
+    :doodle => curl(edit whim)
+    :sage => best_of(List.filled_by(3, _ => sweep(edit whim)), view)
   }
 }
 
@@ -38,10 +47,11 @@ fn opening_stroke() -> Stroke { Stroke.straight(:firm, vec2(0.0, -0.5), vec2(0.0
 
 fn give_or_take(most: F64, edit whim: Rng) -> F64 { (2.0 * whim.float() - 1.0) * most }
 
+fn unit(radians: F64) -> Spot { vec2(radians.cos(), radians.sin()) }
+
 // The way from the middle of the map toward `tuft`, give or take a little.
 fn roughly_toward(tuft: Spot, edit whim: Rng) -> Spot {
-  error = give_or_take(0.8, edit whim)
-  (tuft.normalize() else vec2(1.0, 0.0)).rotate(vec2(error.cos(), error.sin()))
+  (tuft.normalize() else unit(0.0)).rotate(unit(give_or_take(0.8, edit whim)))
 }
 
 fn brush_east(edit whim: Rng) -> Stroke {
@@ -68,4 +78,30 @@ fn pat(tuft: Spot, edit whim: Rng) -> Stroke {
   way = roughly_toward(tuft, edit whim)
   target = comb.within_reach(tuft)
   Stroke.straight(:light, target - way * 0.45, target - way * 0.3)
+}
+
+// Half of a circle, anywhere and either way round.
+fn curl(edit whim: Rng) -> Stroke {
+  center = vec2(give_or_take(0.4, edit whim), give_or_take(0.4, edit whim))
+  start = give_or_take(pi, edit whim)
+  turn = if whim.chance(0.5) { pi } else { -pi }
+  Stroke.along(:firm, progress => center + unit(start + turn * progress) * 0.38)
+}
+
+// A straight stroke in any direction, somewhere near the middle.
+fn sweep(edit whim: Rng) -> Stroke {
+  center = vec2(give_or_take(0.3, edit whim), give_or_take(0.3, edit whim))
+  way = unit(give_or_take(pi, edit whim))
+  Stroke.straight(:firm, center - way * 0.5, center + way * 0.5)
+}
+
+fn best_of(ideas: [Stroke], view: View) -> Stroke {
+  ideas.min_by(idea => trouble_after(idea, view)) else panic("there's at least one idea")
+}
+
+// How deep in the keeper's half the nearest cowlick would be, if they made this stroke.
+fn trouble_after(stroke: Stroke, view: View) -> F64 {
+  var imagined = copy view.coat
+  for leg in 0..comb.legs_per_stroke { stroke.pull(edit imagined, view.half, leg) }
+  view.half.depth(cowlicks.nearest(cowlicks.find(imagined.lie()), view.half).at)
 }

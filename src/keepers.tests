@@ -1,6 +1,5 @@
 import vectors { vec3 }
 import ./angles
-import ./coat { Coat }
 
 type Tenths = Int where -13 <= it <= 13
 
@@ -10,7 +9,8 @@ fn view_of(half: Half, tufts: [Spot], last_stroke: Stroke? = none) -> View {
     Cowlick { kind: :whorl, half: globe.half_at(at), at }
   })
 
-  View { half, cowlicks: whorls, last_stroke }
+  coat = Coat.with_great_cowlick(vec3(0.0, -1.0, 0.0), vec3(0.0, 0.0, 1.0))
+  View { half, coat, cowlicks: whorls, last_stroke }
 }
 
 fn choice(keeper: Keeper, view: View, seed: Int = 0) -> Stroke {
@@ -61,6 +61,25 @@ test "Wisp barely touches a hair, where Chase turns a great many" {
   view = view_of(:west, [each(vec2(0.0, -0.6), vec2(-0.5, 0.2))])
   expect hairs_turned(choice(:wisp, view)) < 10
   expect hairs_turned(choice(:chase, view)) > 100
+}
+
+test "Mary makes the last stroke from its end to its start" {
+  (from, to) = (vec2(0.5, 0.0), vec2(-0.5, 0.25))
+  view = view_of(:east, [vec2(0.0, 0.0)], last_stroke: Stroke.straight(:light, from, to))
+  expect choice(:mary, view) == Stroke.straight(:light, to, from)
+}
+
+test "Doodle's strokes bend right round" (seed: Int) {
+  path = choice(:doodle, view_of(:west, [vec2(0.0, 0.0)]), seed).path
+  expect (path[1] - path[0]).dot(path[4] - path[3]) < 0.0
+}
+
+test "Sage prefers a stroke with the grain to one that raises a tuft" {
+  // The cowlick is in the west, and the east's hair all runs north.
+  view = view_of(:east, [])
+  north = opening_stroke()
+  expect best_of([north.reversed(), north], view) == north
+  expect best_of([north, north.reversed()], view) == north
 }
 
 test "every keeper has a stroke that moves, wherever the tuft is" (

@@ -60,7 +60,7 @@ pub fn play(sides: Sides, seed: Int) -> Match {
   for turn in 0..strokes_per_day {
     half = whose_turn(turn)
     now = frames[turn * legs_per_stroke]
-    view = View { half, cowlicks: now.cowlicks, last_stroke: strokes.last() }
+    view = View { half, coat, cowlicks: now.cowlicks, last_stroke: strokes.last() }
     var whim = random.stream(seed, turn)
     stroke = sides.on(half).choose(view, edit whim)
     for leg in 0..legs_per_stroke {

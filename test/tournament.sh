@@ -3,7 +3,7 @@
 set -eu
 
 "$PROGRAM" > first
-grep -q '^Standings after 12 matches$' first
+grep -q '^Standings after 42 matches$' first
 
 # The same command gives the same tournament, and another seed gives another.
 "$PROGRAM" > again
