@@ -1,24 +1,34 @@
 import cli
 import io
 import ./keepers { Keeper }
+import ./matches
+import ./replay
 import ./report
 import ./tournament
 
-// Keepers comb their halves of a hairy planet. Plays every pairing, and prints the standings.
+// Keepers comb their halves of a hairy planet. Plays every pairing, prints the standings, and
+// saves the closest match as an animated SVG.
 data Options {
   seed: Int = 1,          // sets the morning's cowlick and the keepers' whims
+  out: cli.File?,         // where to save the replay (default: cowlick.svg)
   keepers: List<Keeper>,  // who enters (default: everyone)
 }
   where keepers.is_empty() or keepers.any(keeper => keeper != keepers[0]),
     "name at least two different keepers"
 
-Options is cli.Cli { keepers as "KEEPER" }
+Options is cli.Cli { keepers as "KEEPER", out as "-o --out FILE" }
 
 fn main() -> u8 {
   options = cli.read<Options>("cowlick") catch e { return cli.report(e) }
   entrants = Keeper.all.filter(keeper => options.keepers.is_empty() or options.keepers.has(keeper))
   outcomes = tournament.play_all(entrants, options.seed)
-  io.write_stdout(report.tournament_report(outcomes)) catch e {
+
+  // A match is settled by its sides and the seed, so playing it again gives the same strokes.
+  closest = matches.play(tournament.closest(outcomes).sides, options.seed)
+  out: Path = options.out?.path() else "cowlick.svg"
+  io.save(out, replay.draw(closest)) catch e { return io.report(1, "cowlick: {e}") }
+
+  io.write_stdout("{report.tournament_report(outcomes)}Its replay is in {out}.\n") catch e {
     return io.report(1, "cowlick: the standings were lost: {e}")
   }
 

@@ -1,5 +1,5 @@
 // These tests run the real main on a simulated machine.
-import server/scenarios { CommandResult, run_command }
+import server/scenarios { CommandResult, read_file, run_command }
 
 fn with_tool(scene: fn()) { scenarios.run(main, autostart: false, scene) }
 
@@ -19,6 +19,7 @@ test "two keepers play from both sides, and the standings are printed" with scen
 
         The closest match was Chase (west) against Echo (east).
         Echo won by 25 minutes, after 32 passes of the cowlick.
+        Its replay is in cowlick.svg.
 
         """,
     }
@@ -32,5 +33,21 @@ test "a keeper can't play alone, and a stranger can't play" with scenarios {
     expect run_command("echo echo") == CommandResult { exit_code: 2, stderr: alone }
     expect run_command("echo bob").exit_code == 2
     expect run_command("--seed soon").exit_code == 2
+  })
+}
+
+test "the replay is of the closest match, and goes where it's told" with scenarios {
+  with_tool(() => {
+    expect run_command("chase echo --seed 2 -o day.svg").stdout.ends_with("is in day.svg.\n")
+    expect (read_file("day.svg") else "").contains(": Chase and Echo</title>")
+    expect read_file("cowlick.svg") is none
+  })
+}
+
+test "a replay that can't be saved is an error" with scenarios {
+  with_tool(() => {
+    result = run_command("chase echo --out nowhere/day.svg")
+    expect result.exit_code == 1 and result.stdout == ""
+    expect result.stderr.contains("no such file or folder")
   })
 }

@@ -1,0 +1,29 @@
+// Where things go in the replay's picture, and the colors that its parts share.
+import vectors { Vec2, vec2 }
+import ./globe { Half, Spot }
+
+pub const width = 1200
+pub const height = 820
+
+// The radius of each half's map.
+pub const radius = 262.0
+
+pub const ink = "#231942"
+pub const paper = "#fff8e7"
+
+// A place in the picture, with y going down.
+pub type Pixel = Vec2<F64>
+
+pub fn center(half: Half) -> Pixel {
+  vec2(F64(width) / 2.0 + half.facing * (radius + 20.0), 400.0)
+}
+
+pub fn pixel(half: Half, spot: Spot) -> Pixel { center(half) + vec2(spot.x, -spot.y) * radius }
+
+// As in "12.5 40".
+pub fn xy(at: Pixel) -> Text { "{at.x.round_to(1)} {at.y.round_to(1)}" }
+
+// Whole degrees clockwise from the picture's right, as SVG counts them.
+pub fn bearing(way: Pixel) -> Int {
+  way.y.atan2(way.x).to_degrees().round().to_int() else panic("a direction is finite")
+}
