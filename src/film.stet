@@ -19,6 +19,8 @@ pub fn frame_at(tick: Tick) -> Int { (tick - dawn_tick).clamp(0, legs_per_day) }
 // animate so shows the ending.
 pub data Track { attribute: Text, animation: Text }
 
+pub data Cue { tick: Tick, value: Text }
+
 pub fn element(name: Str, fixed: Str, tracks: [Track], inside: Str = "") -> Text {
   var attributes = tracks.map(track => track.attribute)
   if not fixed.is_empty() { attributes.insert(0, fixed) }
@@ -38,12 +40,22 @@ pub fn glide(transform: Str, value_at: fn(Tick) -> Text) -> Track {
 
 // An attribute that holds each tick's value until the next.
 pub fn cut(attribute: Str, value_at: fn(Tick) -> Text) -> Track {
-  changes = changes_in(value_at)
-  values = changes.map(change => change.value)
-  times = changes.map(change => "{F64(change.tick) / F64(last_tick)}")
+  cued(attribute, "discrete", changes_in(value_at))
+}
+
+// An attribute that blends from each cue's value to the next. The cues span the whole film.
+pub fn fade(attribute: Str, cues: [Cue]) -> Track {
+  require cues.first()?.tick == 0 and cues.last()?.tick == last_tick
+
+  cued(attribute, "linear", cues)
+}
+
+fn cued(attribute: Str, mode: Str, cues: [Cue]) -> Track {
+  values = cues.map(cue => cue.value)
+  times = cues.map(cue => "{F64(cue.tick) / F64(last_tick)}")
   Track {
     attribute: "{attribute}='{values[values.size - 1]}'",
-    animation: "<animate attributeName='{attribute}' calcMode='discrete' "
+    animation: "<animate attributeName='{attribute}' calcMode='{mode}' "
       + "values='{values.join(";")}' keyTimes='{times.join(";")}' {whole_film()}/>",
   }
 }
@@ -62,10 +74,8 @@ pub fn slides(picture_at: fn(Tick) -> Text) -> Text {
   svg
 }
 
-type Change { tick: Tick, value: Text }
-
-fn changes_in(value_at: fn(Tick) -> Text) -> List<Change> {
-  var changes = List.filled_by(last_tick + 1, tick => Change { tick, value: value_at(tick) })
+fn changes_in(value_at: fn(Tick) -> Text) -> List<Cue> {
+  var changes = List.filled_by(last_tick + 1, tick => Cue { tick, value: value_at(tick) })
   changes.dedup_by(change => change.value)
   changes
 }

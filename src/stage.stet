@@ -5,8 +5,11 @@ import ./globe { Half, Spot }
 pub const width = 1200
 pub const height = 820
 
+// Where the sky ends, and the scoreboard begins.
+pub const horizon = 700
+
 // The radius of each half's map.
-pub const radius = 262.0
+pub const radius = 256.0
 
 pub const ink = "#231942"
 pub const paper = "#fff8e7"
@@ -15,7 +18,7 @@ pub const paper = "#fff8e7"
 pub type Pixel = Vec2<F64>
 
 pub fn center(half: Half) -> Pixel {
-  vec2(F64(width) / 2.0 + half.facing * (radius + 20.0), 400.0)
+  vec2(F64(width) / 2.0 + half.facing * (radius + 30.0), 396.0)
 }
 
 pub fn pixel(half: Half, spot: Spot) -> Pixel { center(half) + vec2(spot.x, -spot.y) * radius }
