@@ -1,5 +1,7 @@
 // How each keeper looks and fidgets. A figure faces right, and has its feet at the origin.
+import ./film
 import ./keepers { Keeper }
+import ./stage { paper }
 
 pub table color(keeper: Keeper) -> Str {
   :esther => "#ffc933"
@@ -9,4 +11,55 @@ pub table color(keeper: Keeper) -> Str {
   :mary   => "#ff8ad8"
   :doodle => "#9be564"
   :sage   => "#3ee0c0"
+}
+
+// Drawn around the top of the head.
+table hat(keeper: Keeper) -> Str {
+  :esther => "M0 0V-20M-12-20H8V-27L21-17L8-8V-14H-12Z"       // A weathervane.
+  :chase  => "M-14 7Q-13-9 1-8Q12-7 13 2L27 5V8Z"             // A racing cap.
+  :echo   => "M-11 4L-16-20Q-4-18-3 0ZM3 0Q4-18 16-20L11 4Z"  // Big ears.
+  :wisp   => "M0 1Q-8-18 12-30Q16-10 0 1Z"                    // A feather.
+  :mary   => "M0-2L-17-14V6ZM0-2L17-14V6Z"                    // A bow.
+  :doodle => "M-18 6Q-22-8-2-9L0-15L3-9Q20-6 15 3Z"           // A beret.
+  :sage   => "M-20 7L-11 2L-2-32L11 2L20 7Z"                  // A pointed hat.
+}
+
+// A small gesture that a keeper repeats all day: a transform, its values, and its length in ticks.
+table fidget(keeper: Keeper) -> (Str, Str, Int) {
+  :esther => ("rotate", "3;10;3", 4)                // Leans to the east.
+  :chase  => ("translate", "0 0;0 -7;0 0", 1)       // Jogs on the spot.
+  :echo   => ("rotate", "0;-7;0;-3;0;0", 4)         // Nods, and nods again more faintly.
+  :wisp   => ("translate", "0 -3;0 -12;0 -3", 8)    // Floats.
+  :mary   => ("scale", "1 1;1 1;-1 1;-1 1;1 1", 8)  // Keeps turning her back.
+  :doodle => ("rotate", "-12;12;-12", 4)            // Sways.
+  :sage   => ("scale", "1 1;1 0.93;1 1", 8)         // Breathes deeply.
+}
+
+pub fn standing(keeper: Keeper) -> Text {
+  (transform, values, ticks) = fidget(keeper)
+  fidgeting = "<animateTransform attributeName='transform' type='{transform}' values='{values}' "
+    + "dur='{film.seconds(ticks)}' repeatDur='{film.seconds(film.last_tick)}'/>"
+  "<g>{fidgeting}{limbs("M-6-16V0h4M6-16V0h4")}{body(keeper, 0, "M3-51v1M11-51v1")}{limbs("M3-32L19-24")}</g>"
+}
+
+fn limbs(path: Str) -> Text {
+  "<path d='{path}' fill='none' stroke-width='10'/>"
+    + "<path d='{path}' fill='none' stroke='{paper}' stroke-width='4.5'/>"
+}
+
+// The coat, head, face and hat, `drop` lower than when standing.
+fn body(keeper: Keeper, drop: Int, face: Str) -> Text {
+  """
+    <g transform='translate(0 {drop})' fill='{color(keeper)}'>
+    <path d='M-15-12Q-14-40 0-40Q14-40 15-12Z'/><circle cy='-51' r='15' fill='{paper}'/>
+    <path d='{face}' fill='none'/><path d='{hat(keeper)}' transform='translate(0 -66)'/></g>
+    """
+}
+
+// A comb that's `span` wide, with its teeth trailing behind it as it moves to the right.
+pub fn comb(keeper: Keeper, span: Int) -> Text {
+  teeth = List.filled_by(span / 12 + 1, i => "M0 {i * 12 - span / 2}h-17").join("")
+  outline = "M0 {-span / 2}v{span}{teeth}"
+  "<path d='{outline}' stroke-width='12'/>"
+    + "<path d='{outline}' stroke='{color(keeper)}' stroke-width='6'/>"
 }

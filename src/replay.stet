@@ -1,4 +1,5 @@
 // A match as an animated SVG.
+import ./figures
 import ./fur
 import ./matches { Match }
 import ./scenery
@@ -15,6 +16,7 @@ pub fn draw(played: Match) -> Text {
     fur.draw(played),
     tufts.draw(played),
     scoreboard.draw(played),
+    figures.draw(played),
   ]
 
   """

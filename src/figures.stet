@@ -1,0 +1,66 @@
+// Draws the keepers riding their combs along the strokes that they really made.
+import ./comb { Stroke, Touch, legs_per_stroke }
+import ./costumes
+import ./film { Tick }
+import ./globe { Half }
+import ./matches { Match, strokes_per_day, whose_turn }
+import ./stage { Pixel, ink, paper }
+
+table comb_span(touch: Touch) -> Int {
+  :firm  => 108
+  :light => 24
+}
+
+pub fn draw(played: Match) -> Text {
+  """
+    <g id='figures' stroke='{ink}' stroke-width='3' stroke-linecap='round' stroke-linejoin='round'>
+    {film.slides(tick => trail(played, tick))}{keeper(played, :west)}{keeper(played, :east)}</g>
+
+    """
+}
+
+// The stroke that's being made from `tick` until the next, if it's daytime.
+fn turn_at(tick: Tick) -> Int? {
+  if film.dawn_tick <= tick < film.dusk_tick { film.frame_at(tick) / legs_per_stroke } else { none }
+}
+
+fn step_of(played: Match, turn: Int, step: Int) -> Pixel {
+  stage.pixel(whose_turn(turn), played.strokes[turn].path[step])
+}
+
+// The whole of the current stroke, as a dotted line.
+fn trail(played: Match, tick: Tick) -> Text {
+  turn = turn_at(tick) else return ""
+  points = List.filled_by(legs_per_stroke + 1, step => stage.xy(step_of(played, turn, step)))
+  "<polyline points='{points.join(" ")}' fill='none' stroke='{paper}' stroke-width='6' "
+    + "stroke-dasharray='0 12'/>"
+}
+
+// Keepers follow their own strokes, and walk to the start of the next while the other one combs.
+fn place_at(played: Match, half: Half, tick: Tick) -> Pixel {
+  legs = film.frame_at(tick)
+  (turn, step) = (legs / legs_per_stroke, legs % legs_per_stroke)
+  if turn < strokes_per_day and whose_turn(turn) == half { return step_of(played, turn, step) }
+
+  last_turn = if whose_turn(turn) == half { turn - 2 } else { turn - 1 }
+  if last_turn < 0 { return step_of(played, 1, 0) }
+  from = step_of(played, last_turn, legs_per_stroke)
+  if last_turn + 2 >= strokes_per_day { return from }
+  from.mix(step_of(played, last_turn + 2, 0), F64(step) / F64(legs_per_stroke))
+}
+
+fn keeper(played: Match, half: Half) -> Text {
+  who = played.sides.on(half)
+  moving = film.glide("translate", tick => stage.xy(place_at(played, half, tick)))
+  combs = film.slides(tick => comb_at(played, half, tick))
+  "{film.element("g", "id='{half}'", [moving], "\n{combs}{costumes.standing(who)}")}\n"
+}
+
+fn comb_at(played: Match, half: Half, tick: Tick) -> Text {
+  turn = turn_at(tick) else return ""
+  if whose_turn(turn) != half { return "" }
+  leg = film.frame_at(tick) % legs_per_stroke
+  bearing = stage.bearing(step_of(played, turn, leg + 1) - step_of(played, turn, leg))
+  drawing = costumes.comb(played.sides.on(half), comb_span(played.strokes[turn].touch))
+  "<g transform='rotate({bearing})'>{drawing}</g>"
+}
