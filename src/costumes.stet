@@ -26,7 +26,7 @@ table hat(keeper: Keeper) -> Str {
 
 // A small gesture that a keeper repeats all day: a transform, its values, and its length in ticks.
 table fidget(keeper: Keeper) -> (Str, Str, Int) {
-  :esther => ("rotate", "3;10;3", 4)                // Leans to the east.
+  :esther => ("rotate", "3;10;3", 4)                // Leans into her work.
   :chase  => ("translate", "0 0;0 -7;0 0", 1)       // Jogs on the spot.
   :echo   => ("rotate", "0;-7;0;-3;0;0", 4)         // Nods, and nods again more faintly.
   :wisp   => ("translate", "0 -3;0 -12;0 -3", 8)    // Floats.
@@ -40,6 +40,16 @@ pub fn standing(keeper: Keeper) -> Text {
   fidgeting = "<animateTransform attributeName='transform' type='{transform}' values='{values}' "
     + "dur='{film.seconds(ticks)}' repeatDur='{film.seconds(film.last_tick)}'/>"
   "<g>{fidgeting}{limbs("M-6-16V0h4M6-16V0h4")}{body(keeper, 0, "M3-51v1M11-51v1")}{limbs("M3-32L19-24")}</g>"
+}
+
+pub fn cheering(keeper: Keeper) -> Text {
+  arms = limbs("M-8-33L-25-54M8-33L25-54")
+  "<g class='cheering'>{limbs("M-6-16V0h-4M6-16V0h4")}{arms}{body(keeper, 0, "M-6-53v1M6-53v1M-5-46Q0-41 5-46")}</g>"
+}
+
+// With eyes shut, legs stretched out, and a hand held out to the tuft.
+pub fn sitting(keeper: Keeper) -> Text {
+  "<g class='sitting'>{body(keeper, 14, "M0-50q2 3 5 0M9-50q2 3 5 0")}{limbs("M2-2H25v-6M3-18L22-21")}</g>"
 }
 
 fn limbs(path: Str) -> Text {

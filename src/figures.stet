@@ -1,6 +1,7 @@
 // Draws the keepers riding their combs along the strokes that they really made.
 import ./comb { Stroke, Touch, legs_per_stroke }
 import ./costumes
+import ./dusk { Ending }
 import ./film { Tick }
 import ./globe { Half }
 import ./matches { Match, strokes_per_day, whose_turn }
@@ -11,10 +12,11 @@ table comb_span(touch: Touch) -> Int {
   :light => 24
 }
 
-pub fn draw(played: Match) -> Text {
+pub fn draw(played: Match, ending: Ending) -> Text {
+  keepers = Half.all.map(half => keeper(played, ending, half))
   """
     <g id='figures' stroke='{ink}' stroke-width='3' stroke-linecap='round' stroke-linejoin='round'>
-    {film.slides(tick => trail(played, tick))}{keeper(played, :west)}{keeper(played, :east)}</g>
+    {film.slides(tick => trail(played, tick))}{keepers.join("")}</g>
 
     """
 }
@@ -49,11 +51,30 @@ fn place_at(played: Match, half: Half, tick: Tick) -> Pixel {
   from.mix(step_of(played, last_turn + 2, 0), F64(step) / F64(legs_per_stroke))
 }
 
-fn keeper(played: Match, half: Half) -> Text {
-  who = played.sides.on(half)
-  moving = film.glide("translate", tick => stage.xy(place_at(played, half, tick)))
+fn keeper(played: Match, ending: Ending, half: Half) -> Text {
+  places = List.filled_by(film.last_tick + 1, tick => {
+    place_at(played, half, tick).mix(ending.last_place(half), dusk.progress(tick))
+  })
+
+  moving = film.glide("translate", tick => stage.xy(places[tick]))
   combs = film.slides(tick => comb_at(played, half, tick))
-  "{film.element("g", "id='{half}'", [moving], "\n{combs}{costumes.standing(who)}")}\n"
+  poses = film.slides(tick => pose_at(ending, half, tick, places))
+  "{film.element("g", "id='{half}'", [moving], "\n{combs}{poses}")}\n"
+}
+
+fn pose_at(ending: Ending, half: Half, tick: Tick, places: [Pixel]) -> Text {
+  who = ending.outcome.sides.on(half)
+  if tick < dusk.seated_tick {
+    facing(places[tick + 1].x >= places[tick].x, costumes.standing(who))
+  } else if half == ending.outcome.winner {
+    costumes.cheering(who)
+  } else {
+    facing(ending.loser_faces_right(), costumes.sitting(who))
+  }
+}
+
+fn facing(is_right: Bool, drawing: Str) -> Text {
+  if is_right { drawing } else { "<g transform='scale(-1 1)'>{drawing}</g>" }
 }
 
 fn comb_at(played: Match, half: Half, tick: Tick) -> Text {

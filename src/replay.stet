@@ -1,29 +1,35 @@
 // A match as an animated SVG.
+import ./dusk { Ending }
 import ./figures
 import ./fur
 import ./matches { Match }
 import ./scenery
 import ./scoreboard
-import ./stage { height, width }
+import ./stage { height, ink, width }
 import ./tufts
 
 pub fn draw(played: Match) -> Text {
+  ending = Ending(played)
   layers = [
-    "<defs>\n{tufts.definitions()}</defs>\n",
     scenery.sky(),
     scenery.ground(played, :west),
     scenery.ground(played, :east),
     fur.draw(played),
+    ending.nightfall(),
+    ending.caption(),
     tufts.draw(played),
     scoreboard.draw(played),
-    figures.draw(played),
+    figures.draw(played, ending),
   ]
 
   """
-    <svg xmlns='http://www.w3.org/2000/svg' viewBox='0 0 {width} {height}'
+    <svg xmlns='http://www.w3.org/2000/svg' viewBox='0 0 {width} {height}' style='background:{ink}'
       font-family='Trebuchet MS, Verdana, sans-serif' font-weight='bold' text-anchor='middle'>
     <title>The Cowlick That Stayed: {played.sides.west.title} and {played.sides.east.title}</title>
-    {layers.join("")}</svg>
+    <defs><clipPath id='frame'><rect width='{width}' height='{height}'/></clipPath>
+    {tufts.definitions()}</defs>
+    <g clip-path='url(#frame)'>
+    {layers.join("")}</g></svg>
 
     """
 }

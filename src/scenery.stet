@@ -49,10 +49,11 @@ fn stars() -> Text {
   film.element("g", "fill='{stage.paper}'", [film.fade("opacity", coming_out)], dots.join(""))
 }
 
-// A dark disc with a furry edge, which has a halo for as long as the half is smooth.
+// A dark disc with a furry edge, which has a halo while the half is smooth and the sun is up.
 pub fn ground(played: Match, half: Half) -> Text {
   is_lit = film.cut("display", tick => {
-    if played.frames[film.frame_at(tick)].is_smooth(half) { "inline" } else { "none" }
+    is_smooth = played.frames[film.frame_at(tick)].is_smooth(half)
+    if is_smooth and tick <= film.dusk_tick { "inline" } else { "none" }
   })
 
   halo = film.element("circle", "r='{radius + 29.0}' fill='{stage.paper}'", [is_lit])

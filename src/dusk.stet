@@ -1,0 +1,77 @@
+// Dusk: the winner cheers, and the loser walks over to the tuft and sits down beside it.
+import vectors { vec2 }
+import ./cowlicks { Cowlick }
+import ./film { Tick }
+import ./globe { Half }
+import ./matches { Match }
+import ./report
+import ./scoreboard { words }
+import ./scoring { Outcome }
+import ./stage { Pixel, ink, paper }
+import ./tufts
+
+// The keepers walk from dusk until this tick.
+pub const seated_tick = film.dusk_tick + 7
+
+// How far from the tuft's root the loser sits, in pixels.
+const elbow_room = 66.0
+
+pub data Ending { outcome: Outcome, tuft: Cowlick }
+
+// The tuft is the one nearest the middle of the loser's half. If that half happens to be smooth at
+// dusk, the loser crosses the border to reach it.
+pub fn Ending.new(played: Match) -> Ending {
+  claim result.outcome == scoring.judge(played)
+  claim any cowlick in played.dusk().cowlicks { identical(cowlick, result.tuft) }
+
+  outcome = scoring.judge(played)
+  Ending { outcome, tuft: cowlicks.nearest(played.dusk().cowlicks, outcome.winner.other()) }
+}
+
+// The loser sits on the side of the tuft that's toward the middle of its map.
+pub fn Ending.loser_faces_right(self) -> Bool { tufts.place(@tuft).x > stage.center(@tuft.half).x }
+
+fn Ending.seat(self) -> Pixel {
+  tufts.place(@tuft) + vec2(if @loser_faces_right() { -elbow_room } else { elbow_room }, 2.0)
+}
+
+// Where the keeper of `half` ends up. The winner keeps well clear of the loser.
+pub fn Ending.last_place(self, half: Half) -> Pixel {
+  if half != @outcome.winner { return @seat() }
+  stage.pixel(half, vec2(if @seat().x > stage.center(half).x { -0.45 } else { 0.45 }, -0.1))
+}
+
+// How much of the last walk is done by `tick`, from 0 to 1.
+pub fn progress(tick: Tick) -> F64 {
+  (F64(tick - film.dusk_tick) / F64(seated_tick - film.dusk_tick)).clamp(0.0, 1.0)
+}
+
+// Dims the fur, apart from a pool of light around the loser and the tuft.
+pub fn Ending.nightfall(self) -> Text {
+  pool = stage.xy(@seat().mix(tufts.place(@tuft), 0.4) - vec2(0.0, 22.0))
+  shade = "M0 0H{stage.width}V{stage.horizon}H0ZM{pool}m-95 0a95 95 0 0 0 190 0a95 95 0 0 0-190 0"
+  darkening = film.fade("opacity", [
+    film.Cue { tick: 0, value: "0" },
+    film.Cue { tick: film.dusk_tick, value: "0" },
+    film.Cue { tick: seated_tick, value: "0.4" },
+    film.Cue { tick: film.last_tick, value: "0.4" },
+  ])
+
+  "{film.element("path", "d='{shade}' fill='{ink}' fill-rule='evenodd'", [darkening])}\n"
+}
+
+// The title, which gives way to the result.
+pub fn Ending.caption(self) -> Text {
+  middle = stage.width / 2
+  loser = @outcome.sides.on(@outcome.winner.other()).title
+  film.slides(tick => {
+    if tick < film.dusk_tick {
+      "<g fill='{ink}'>{words(middle, 66, 38, "The Cowlick That Stayed")}</g>"
+    } else if tick < seated_tick {
+      ""
+    } else {
+      sits = words(middle, 52, 32, "{loser} sits down beside the tuft.")
+      "<g fill='{paper}'>{sits}{words(middle, 84, 19, report.verdict(@outcome))}</g>"
+    }
+  })
+}
