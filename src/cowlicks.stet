@@ -31,10 +31,14 @@ pub fn nearest(cowlicks: [Cowlick], half: Half) -> Cowlick {
 pub fn find(lie: Lie) -> List<Cowlick> {
   claim total(result) == 2
 
+  // A half is called smooth exactly when its hair winds around none of its patches.
+  claim every half: Half { is_smooth(result, half) == lies_flat(windings(lie), half) }
+
   turns = windings(lie)
   var found = List<Cowlick>()
   for id, winding in turns {
     invariant total(found) == turns[..id].sum()
+    invariant every half: Half { is_smooth(found, half) == lies_flat(turns[..id], half) }
 
     patch = planet.patches[id]
     match winding {
@@ -46,6 +50,10 @@ pub fn find(lie: Lie) -> List<Cowlick> {
   }
 
   found
+}
+
+spec fn lies_flat(turns: [Int], half: Half) -> Bool {
+  every id, winding in turns { winding == 0 or planet.patches.get(id)?.half != half }
 }
 
 // For each patch, how many full turns the hair makes on a counterclockwise walk around it.
@@ -67,6 +75,8 @@ fn windings(lie: Lie) -> List<Int> {
 
 fn add_whorl(edit found: List<Cowlick>, half: Half, at: Point) {
   claim total(found) == total(old found) + 1
+  claim not is_smooth(found, half)
+  claim is_smooth(found, half.other()) == is_smooth(old found, half.other())
 
   partner = found.find_where(other => {
     other.kind == :whorl
