@@ -54,7 +54,11 @@ class Replay:
                 for use in self.shown("tufts", "use", tick)]
 
     def winding(self, center, radius, tick):
-        """How many times the dashes turn around, along a ring."""
+        """How many times the dashes turn around, along a ring.
+
+        The ring steps further than from a hair to its neighbor. So about one in 10,000 miscounts at
+        the sharp edge of a stroke, where rings a few pixels to either side are right.
+        """
         ring = sorted((math.atan2(at[1] - center[1], at[0] - center[0]), turns[tick][0])
                       for at, turns in self.dashes if abs(math.dist(at, center) - radius) < 14)
         return round(sum(shortest(ring[i][1] - ring[i - 1][1]) for i in range(len(ring))) / 360)
