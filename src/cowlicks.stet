@@ -37,7 +37,10 @@ pub fn find(lie: Lie) -> List<Cowlick> {
   turns = windings(lie)
   var found = List<Cowlick>()
   for id, winding in turns {
+    // What has been found so far accounts for exactly the patches that have been visited.
     invariant total(found) == turns[..id].sum()
+
+    // A half is still smooth if none of those patches on it winds.
     invariant every half: Half { is_smooth(found, half) == lies_flat(turns[..id], half) }
 
     patch = planet.patches[id]
