@@ -37,6 +37,8 @@ pub fn smooth_half(frame: Frame) -> Half? {
 pub fn minutes_after(played: Match, legs: Int, half: Half) -> Int {
   require 0 <= legs <= legs_per_day
 
+  claim result == 5 * played.frames[1..legs + 1].count(frame => frame.is_smooth(half))
+
   minutes_per_leg * played.frames[1..legs + 1].count(frame => smooth_half(frame) == half)
 }
 
@@ -45,13 +47,30 @@ pub fn judge(played: Match) -> Outcome {
   claim result.west == 5 * played.frames[1..].count(frame => frame.is_smooth(:west))
   claim result.east == 5 * played.frames[1..].count(frame => frame.is_smooth(:east))
 
+  // A tie on time goes to the half that was smooth last.
+  claim if result.west == result.east { was_smooth_last(played.frames, result.winner) }
+
   west = minutes_after(played, legs_per_day, :west)
   east = minutes_after(played, legs_per_day, :east)
   var spells = played.frames.filter_map(frame => smooth_half(frame))
+  proof last_spell_was_smooth_last(played.frames)
   spells.dedup()
   smooth_last = spells.last() else panic("the east is smooth at dawn")
   winner = winner_of(west, east, smooth_last)
   Outcome { sides: played.sides, west, east, winner, passes: spells.size - 1 }
+}
+
+// Looking back from the last frame, whether `half` is found smooth before the other half is.
+spec fn was_smooth_last(frames: [Frame], half: Half) -> Bool {
+  last = frames.last() else return false
+  if last.is_smooth(half.other()) { return false }
+  last.is_smooth(half) or was_smooth_last(frames[..frames.size - 1], half)
+}
+
+proof fn last_spell_was_smooth_last(frames: [Frame]) {
+  claim if frames.filter_map(frame => smooth_half(frame)).last() is some(half) {
+    was_smooth_last(frames, half)
+  }
 }
 
 // There are no draws, since someone has to sit beside the tuft.

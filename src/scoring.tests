@@ -31,3 +31,18 @@ test "a match is judged as an umpire with a stopwatch would judge it" {
   expect outcome.minutes(outcome.winner) - outcome.minutes(outcome.winner.other())
     == outcome.margin()
 }
+
+test "a tie goes to the half that was smooth last, which needn't be the one that was smooth first" {
+  (sides, seed, winner) = each(
+    (Sides { west: :mary, east: :wisp }, 5, Half.west),
+    (Sides { west: :echo, east: :esther }, 4, Half.east),
+  )
+
+  played = matches.play(sides, seed)
+  outcome = judge(played)
+  expect outcome.west == outcome.east and outcome.winner == winner
+  expect played.frames[0].is_smooth(:east)
+
+  last = played.frames.last_where(frame => frame.is_smooth(:west) or frame.is_smooth(:east))
+  expect last?.is_smooth(winner) == true
+}
