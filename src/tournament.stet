@@ -48,6 +48,7 @@ spec fn is_pairing(sides: Sides, these: [Keeper], those: [Keeper]) -> Bool {
 // The same seed gives every match the same dawn, and the same luck.
 pub fn play_all(entrants: [Keeper], seed: Int) -> List<Outcome> {
   claim result.map(outcome => outcome.sides) == fixtures(entrants)
+  claim every outcome in result { outcome == scoring.judge(matches.play(outcome.sides, seed)) }
 
   parallel.map(fixtures(entrants), sides => scoring.judge(matches.play(sides, seed)))
 }
@@ -59,18 +60,79 @@ pub fn closest(outcomes: [Outcome]) -> Outcome {
     (result.west - result.east).abs() <= (other.west - other.east).abs()
   }
 
+  // Of those that are as close, none has more passes, and none with as many was played earlier.
+  claim any chosen in 0..outcomes.size {
+    outcomes[chosen] == result and every i, other in outcomes {
+      if (other.west - other.east).abs() == (result.west - result.east).abs() {
+        other.passes < result.passes or (other.passes == result.passes and i >= chosen)
+      }
+    }
+  }
+
   outcomes.min_by(outcome => (outcome.margin(), -outcome.passes)) else panic("nobody played")
 }
 
 // Most smooth time first, and then most wins.
 pub fn standings(outcomes: [Outcome]) -> List<Standing> {
+  // Whoever played has one row, and nobody else has any.
+  claim every keeper: Keeper {
+    result.any(row => row.keeper == keeper) == has_played(keeper, outcomes)
+  }
+
+  claim every j in 0..result.size {
+    every i in 0..j { result[i].keeper != result[j].keeper }
+  }
+
+  claim every row in result { adds_up(row, outcomes) }
+  claim every j in 0..result.size {
+    every i in 0..j { ranks_above(result[i], result[j]) }
+  }
+
   var rows = Keeper.all.map(keeper => standing_of(keeper, outcomes))
+  prove every i, row in rows { Int(row.keeper) == i }
+  prove every keeper: Keeper { rows[Int(keeper)].keeper == keeper }
   rows.retain(row => row.wins + row.losses > 0)
+  prove every j in 0..rows.size {
+    every i in 0..j { Int(rows[i].keeper) < Int(rows[j].keeper) }
+  }
+
+  prove every keeper: Keeper {
+    rows.any(row => row.keeper == keeper) == has_played(keeper, outcomes)
+  }
+
   rows.sort_by(row => (-row.minutes, -row.wins))
   rows
 }
 
+spec fn has_played(keeper: Keeper, outcomes: [Outcome]) -> Bool {
+  outcomes.any(outcome => outcome.sides.west == keeper or outcome.sides.east == keeper)
+}
+
+// Whether the row has all of its keeper's minutes, wins and losses, from both sides.
+spec fn adds_up(row: Standing, outcomes: [Outcome]) -> Bool {
+  row.minutes == outcomes.sum(outcome => {
+    (if outcome.sides.west == row.keeper { outcome.west } else { 0 })
+      + (if outcome.sides.east == row.keeper { outcome.east } else { 0 })
+  })
+    and row.wins == outcomes.count(outcome => {
+      row.keeper == if outcome.winner == :west { outcome.sides.west } else { outcome.sides.east }
+    })
+    and row.losses == outcomes.count(outcome => {
+      row.keeper == if outcome.winner == :west { outcome.sides.east } else { outcome.sides.west }
+    })
+}
+
+// Keepers who are level on time and on wins go in the order of their table.
+spec fn ranks_above(a: Standing, b: Standing) -> Bool {
+  if a.minutes != b.minutes { return a.minutes > b.minutes }
+  if a.wins != b.wins { return a.wins > b.wins }
+  Int(a.keeper) < Int(b.keeper)
+}
+
 fn standing_of(keeper: Keeper, outcomes: [Outcome]) -> Standing {
+  claim result.keeper == keeper and adds_up(result, outcomes)
+  claim (result.wins + result.losses > 0) == has_played(keeper, outcomes)
+
   Standing {
     keeper,
     minutes: outcomes.sum(outcome => earned(keeper, outcome)),
@@ -80,6 +142,5 @@ fn standing_of(keeper: Keeper, outcomes: [Outcome]) -> Standing {
 }
 
 fn earned(keeper: Keeper, outcome: Outcome) -> Int {
-  if outcome.sides.west == keeper { return outcome.west }
-  if outcome.sides.east == keeper { outcome.east } else { 0 }
+  Half.all.sum(half => if outcome.sides.on(half) == keeper { outcome.minutes(half) } else { 0 })
 }

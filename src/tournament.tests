@@ -10,6 +10,12 @@ test "a pairing's two matches are those that are played alone, with the same see
   ]
 }
 
+fn place_in_readme(keeper: Keeper) -> Int {
+  [Keeper.esther, :chase, :echo, :wisp, :mary, :doodle, :sage].find(keeper) else panic("not listed")
+}
+
+expect Keeper.all.all(keeper => place_in_readme(keeper) == Int(keeper))
+
 test "the standings agree with a tally kept match by match" (any_outcomes: List<Outcome>) {
   outcomes = any_outcomes.filter(outcome => outcome.sides.west != outcome.sides.east)
   var tally = Map<Keeper, Standing>()
@@ -28,7 +34,11 @@ test "the standings agree with a tally kept match by match" (any_outcomes: List<
   expect rows.size == tally.size
   expect Map.of(rows, row => (row.keeper, row)) == tally
   for i in 1..rows.size {
-    expect (rows[i - 1].minutes, rows[i - 1].wins) >= (rows[i].minutes, rows[i].wins)
+    (above, below) = (rows[i - 1], rows[i])
+    expect (above.minutes, above.wins) >= (below.minutes, below.wins)
+    if (above.minutes, above.wins) == (below.minutes, below.wins) {
+      expect place_in_readme(above.keeper) < place_in_readme(below.keeper)
+    }
   }
 }
 
