@@ -2,7 +2,7 @@
 import random
 import vectors { vec2, vec3 }
 import ./coat { Coat, Lie }
-import ./comb { Stroke, legs_per_stroke }
+import ./comb { Leg, Stroke, legs_per_stroke }
 import ./cowlicks { Cowlick }
 import ./globe { Half }
 import ./keepers { Keeper, View }
@@ -36,8 +36,12 @@ pub type Match {
   pub readonly sides: Sides,
   pub readonly strokes: List<Stroke>,
   pub readonly frames: List<Frame>,
+
+  // The coat that each frame is a picture of. Only proofs see it, so it takes no room.
+  coats: ProofOnly<List<Coat>>,
 }
   claim @strokes.size == strokes_per_day and @frames.size == legs_per_day + 1
+  claim are_pictures(@frames, @coats) and follow_strokes(@coats, @strokes)
 
 // The west wakes up with the cowlick, and so goes first.
 pub fn whose_turn(turn: Int) -> Half {
@@ -52,26 +56,82 @@ fn dawn_coat(seed: Int) -> Coat {
   Coat.with_great_cowlick(at, globe.surface_above(toward))
 }
 
+// The coat after one leg of a stroke.
+fn pulled(take coat: Coat, stroke: Stroke, half: Half, leg: Leg) -> Coat {
+  stroke.pull(edit coat, half, leg)
+  coat
+}
+
+// Each turn has a whim of its own, which is the same in every match.
+fn choice(keeper: Keeper, view: View, seed: Int, turn: Int) -> Stroke {
+  var whim = random.stream(seed, turn)
+  keeper.choose(view, edit whim)
+}
+
 pub fn play(sides: Sides, seed: Int) -> Match {
   claim result.sides == sides
 
+  // The morning's hair depends on the seed alone.
+  claim identical(result.coats[0], dawn_coat(seed))
+
+  // The keepers take turns, one stroke each.
+  claim every turn in 0..strokes_per_day {
+    was_chosen(turn, sides, seed, result.strokes, result.coats)
+  }
+
   var coat = dawn_coat(seed)
   var strokes = List<Stroke>(), frames: List<Frame> = [Frame(coat)]
+  spec var coats: List<Coat> = [coat]
   for turn in 0..strokes_per_day {
+    invariant strokes.size == turn and frames.size == turn * legs_per_stroke + 1
+    invariant are_pictures(frames, coats) and follow_strokes(coats, strokes)
+    invariant identical(coats[0], dawn_coat(seed)) and identical(coats[coats.size - 1], coat)
+    invariant every earlier in 0..turn { was_chosen(earlier, sides, seed, strokes, coats) }
+
     half = whose_turn(turn)
     now = frames[turn * legs_per_stroke]
     view = View { half, coat, cowlicks: now.cowlicks, last_stroke: strokes.last() }
-    var whim = random.stream(seed, turn)
-    stroke = sides.on(half).choose(view, edit whim)
-    for leg in 0..legs_per_stroke {
-      stroke.pull(edit coat, half, leg)
-      frames.push(Frame(coat))
-    }
-
+    stroke = choice(sides.on(half), view, seed, turn)
     strokes.push(stroke)
+    for leg in 0..legs_per_stroke {
+      invariant frames.size == turn * legs_per_stroke + leg + 1
+      invariant are_pictures(frames, coats) and follow_strokes(coats, strokes)
+      invariant identical(coats[0], dawn_coat(seed)) and identical(coats[coats.size - 1], coat)
+      invariant every made in 0..turn + 1 { was_chosen(made, sides, seed, strokes, coats) }
+
+      coat = pulled(coat, stroke, half, leg)
+      frames.push(Frame(coat))
+      spec coats = coats + [coat]
+    }
   }
 
-  Match { sides, strokes, frames }
+  Match { sides, strokes, frames, coats: proof_only(coats) }
+}
+
+spec fn are_pictures(frames: [Frame], coats: [Coat]) -> Bool {
+  frames.size == coats.size and every n, frame in frames { frame.lie == coats[n].lie() }
+}
+
+// Each coat is the one before it, after the next leg of a stroke. The first stroke is made on the
+// west half, the second on the east, and so on.
+spec fn follow_strokes(coats: [Coat], strokes: [Stroke]) -> Bool {
+  if coats.size > strokes.size * legs_per_stroke + 1 { return false }
+  every n in 0..coats.size - 1 {
+    (turn, leg) = (n / legs_per_stroke, n % legs_per_stroke)
+    half: Half = if turn % 2 == 0 { :west } else { :east }
+    identical(coats[n + 1], pulled(coats[n], strokes[turn], half, leg))
+  }
+}
+
+// The stroke is the choice of the keeper whose turn it was, who saw the coat as it then lay, its
+// real cowlicks, and the stroke before.
+spec fn was_chosen(turn: Int, sides: Sides, seed: Int, strokes: [Stroke], coats: [Coat]) -> Bool {
+  if not 0 <= turn < strokes_per_day { return false }
+  stroke = strokes.get(turn) else return false
+  coat = coats.get(turn * legs_per_stroke) else return false
+  (half, keeper) = if turn % 2 == 0 { (Half.west, sides.west) } else { (Half.east, sides.east) }
+  (found, last_stroke) = (cowlicks.find(coat.lie()), strokes.get(turn - 1))
+  identical(stroke, choice(keeper, View { half, coat, cowlicks: found, last_stroke }, seed, turn))
 }
 
 pub fn Match.dusk(self) -> Frame { @frames[legs_per_day] }

@@ -39,3 +39,14 @@ test "in a day's play, the cowlick changes halves, splits and gathers itself up 
   split = frames.find_where(frame => frame.cowlicks.size > 1) else panic("it never split")
   expect frames[split..].any(frame => frame.cowlicks.size == 1)
 }
+
+test "the morning's hair changes with the seed, and not with who plays" {
+  dawn = play(Sides { west: :chase, east: :echo }, 1).frames[0]
+  expect play(Sides { west: :wisp, east: :chase }, 1).frames[0] == dawn
+  expect play(Sides { west: :chase, east: :echo }, 2).frames[0] != dawn
+}
+
+test "a keeper has a new whim on every turn" {
+  strokes = play(Sides { west: :doodle, east: :esther }, 1).strokes
+  expect strokes.all(stroke => strokes.count(other => other == stroke) == 1)
+}
