@@ -21,16 +21,30 @@ pub table Touch | reach: F64 | grip: F64 {
 
 // The path is on the map of whoever makes the stroke, so it can be made on either half.
 pub type Stroke { pub readonly path: [Spot; legs_per_stroke + 1], pub readonly touch: Touch }
+  // No step of it leaves that half, which fills the circle of radius 1.
+  claim every step in @path { step.length() < 1.0 }
 
 // The nearest that a keeper can get to `spot`.
 pub fn within_reach(spot: Spot) -> Spot {
+  require spot.x.abs() <= 1e6 and spot.y.abs() <= 1e6
+
+  claim result.length() < 1.0
+
+  // A spot that they can stand on isn't moved.
+  claim if spot.length() <= footing { identical(result, spot) }
+
   if spot.length() > footing { spot * (footing / spot.length()) } else { spot }
 }
 
 // Follows `route` from 0 to 1. Where that would leave the keeper's half, it follows the border.
 pub fn Stroke.along(touch: Touch, route: fn(F64) -> Spot) -> Stroke {
-  var path = [route(0.0); legs_per_stroke + 1]
-  for i in 0..=legs_per_stroke { path[i] = within_reach(route(F64(i) / F64(legs_per_stroke))) }
+  var path = [within_reach(route(0.0)); legs_per_stroke + 1]
+  for i in 1..=legs_per_stroke {
+    invariant every step in path { step.length() < 1.0 }
+
+    path[i] = within_reach(route(F64(i) / F64(legs_per_stroke)))
+  }
+
   Stroke { path, touch }
 }
 

@@ -63,3 +63,33 @@ test "any stroke stays on its keeper's half, and keeps the hair in range" (
   make(stroke, edit coat, half)
   expect coat.hairs.all(hair => hair.length() < 1.01)
 }
+
+test "a keeper at the very end of their reach is still on their own half" {
+  for half in Half.all {
+    for degrees in 0..360 {
+      radians = F64(degrees).to_radians()
+      step = within_reach(vec2(radians.cos(), radians.sin()) * 2.0)
+      expect half.depth(half.to_globe(step)) > 0.04
+    }
+  }
+}
+
+test "each leg turns only the hair beside that leg, and near the border it reaches over" {
+  (half, leg) = (each(Half.all), each(0..legs_per_stroke))
+  stroke = Stroke.straight(:firm, vec2(0.9, -0.3), vec2(0.9, 0.3))
+  var combed = great_cowlick_in_the_west(), left_alone = great_cowlick_in_the_west()
+  stroke.pull(edit combed, half, leg)
+  left_alone.settle()
+
+  middle = half.to_globe(stroke.path[leg].mix(stroke.path[leg + 1], 0.5))
+  var halves_touched = Set<Half>()
+  for id, root in planet.roots {
+    away = globe.degrees_between(root.at, middle)
+    is_turned = combed.hairs[id] != left_alone.hairs[id]
+    if away < 27.0 { expect is_turned }
+    if away > 32.0 { expect not is_turned }
+    if is_turned { halves_touched.add(globe.half_at(root.at)) }
+  }
+
+  expect halves_touched.size == 2
+}
