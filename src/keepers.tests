@@ -93,3 +93,29 @@ test "every keeper has a stroke that moves, wherever the tuft is" (
   expect stroke.path.all(step => step.length() < 1.0)
   expect (stroke.path[1] - stroke.path[0]).length() > 0.01
 }
+
+test "when they open a match, Echo combs north through the middle, and Mary south" {
+  (keeper, northward) = each((Keeper.echo, 1.0), (Keeper.mary, -1.0))
+  stroke = choice(keeper, view_of(:west, [vec2(0.3, 0.3)]))
+  expect stroke.touch == :firm and stroke.path[2] == vec2(0.0, 0.0)
+  for leg in 0..comb.legs_per_stroke {
+    step = stroke.path[leg + 1] - stroke.path[leg]
+    expect step.x == 0.0 and step.y * northward > 0.0
+  }
+}
+
+test "Sage makes the best of her three ideas, judged from her own half" (half: Half, seed: Int) {
+  view = view_of(half, [vec2(0.0, 0.0)])
+  var whim = random.new(seed)
+  ideas = List.filled_by(3, _ => sweep(edit whim))
+  made = choice(:sage, view, seed)
+  expect ideas.has(made)
+  expect ideas.all(idea => deepest_tuft_after(made, view) <= deepest_tuft_after(idea, view))
+}
+
+fn deepest_tuft_after(stroke: Stroke, view: View) -> F64 {
+  var coat = copy view.coat
+  for leg in 0..comb.legs_per_stroke { stroke.pull(edit coat, view.half, leg) }
+  inward = if view.half == :west { -1.0 } else { 1.0 }
+  cowlicks.find(coat.lie()).map(found => found.at.y * inward).max() else panic("there's a cowlick")
+}
