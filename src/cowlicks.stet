@@ -2,7 +2,7 @@
 import ./angles
 import ./coat { Lie }
 import ./globe { Half, Point }
-import ./planet { patch_count, planet }
+import ./planet { Patch, SeamId, patch_count, planet }
 
 // Two whorls on one half that are this close have gathered into the great cowlick.
 const gathering_degrees = 36.0
@@ -63,10 +63,27 @@ spec fn lies_flat(turns: [Int], half: Half) -> Bool {
 fn windings(lie: Lie) -> List<Int> {
   claim result.size == patch_count and result.sum() == 2
 
+  // Each count is how far the patch's own three hairs turn, to within a degree.
+  claim every id, patch in planet.patches {
+    (turn_around(lie, patch) - result[id] * 3600).abs() <= 10
+  }
+
+  // So no patch winds twice.
+  claim every winding in result { -1 <= winding <= 1 }
+
   var turns = planet.patches.map(patch => patch.compass_winding)
-  for seam in planet.seams {
+  for done, seam in planet.seams {
     // Headings that wrap around on a seam take a turn from one side, and give it to the other.
     invariant turns.size == patch_count and turns.sum() == 2
+
+    // A patch has heard only from its own three sides.
+    invariant every id, patch in planet.patches {
+      turns[id]
+        == patch.compass_winding
+          + given(lie, id, patch.sides[0], done)
+          + given(lie, id, patch.sides[1], done)
+          + given(lie, id, patch.sides[2], done)
+    }
 
     wraps = angles.whole_turns(lie.twist(seam))
     turns[seam.left] -= wraps
@@ -74,6 +91,32 @@ fn windings(lie: Lie) -> List<Int> {
   }
 
   turns
+}
+
+// How far the hair turns counterclockwise on a walk around the patch's three corners.
+spec fn turn_around(lie: Lie, patch: Patch) -> Int {
+  turn_along(lie, patch, 0) + turn_along(lie, patch, 1) + turn_along(lie, patch, 2)
+}
+
+// From one corner to the next, the hair turns the short way round. It's measured in the seam's own
+// direction, so that both of its patches agree about two hairs that are exactly opposite.
+spec fn turn_along(lie: Lie, patch: Patch, side: Int) -> Int {
+  require 0 <= side < 3
+
+  (from, to) = (patch.corners[side], patch.corners[(side + 1) % 3])
+  seam = planet.seams[patch.sides[side]]
+  change = lie.headings[to] - lie.headings[from]
+  if seam.from == from { short_way(change - seam.drift) } else { -short_way(-change - seam.drift) }
+}
+
+spec fn short_way(angle: Int) -> Int { (angle + 1800).floor_mod(3600) - 1800 }
+
+// The turns that a seam has given to a patch beside it, once the first `done` seams are visited.
+spec fn given(lie: Lie, patch: Int, side: SeamId, done: Int) -> Int {
+  if side >= done { return 0 }
+  seam = planet.seams[side]
+  wraps = (lie.headings[seam.to] - lie.headings[seam.from] - seam.drift + 1800).floor_div(3600)
+  if seam.left == patch { -wraps } else { wraps }
 }
 
 fn add_whorl(edit found: List<Cowlick>, half: Half, at: Point) {

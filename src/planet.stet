@@ -10,10 +10,15 @@ const cuts = 9
 // The ball is turned this far about its axis, so that no root or patch lies right on the border.
 const spin_degrees = 17.0
 
+// A hair that's carried once around a patch comes back turned by at most this, which is a degree.
+const curvature = 10
+
 pub const root_count = 10 * cuts * cuts + 2
+const seam_count = 30 * cuts * cuts
 pub const patch_count = 20 * cuts * cuts
 
 pub type RootId = Int where 0 <= it < root_count
+pub type SeamId = Int where 0 <= it < seam_count
 pub type PatchId = Int where 0 <= it < patch_count
 
 pub data Root { at: Point, east: Vec3<F64>, north: Vec3<F64> }
@@ -30,9 +35,16 @@ pub data Seam {
   drift: Int,
 }
 
+// Corners go counterclockwise, as seen from space.
+pub type Triangle = [RootId; 3]
+
 pub data Patch {
   at: Point,
   half: Half,
+  corners: Triangle,
+
+  // The seam that joins each corner to the next.
+  sides: [SeamId; 3],
 
   // How many times east itself winds around the patch, which is only so at the poles.
   compass_winding: Int,
@@ -43,8 +55,10 @@ pub type Planet {
   pub readonly seams: List<Seam>,
   pub readonly patches: List<Patch>,
 }
-  claim @roots.size == root_count and @patches.size == patch_count
+  claim @roots.size == root_count and @seams.size == seam_count and @patches.size == patch_count
   claim @patches.sum(patch => patch.compass_winding) == 2
+  claim every id, patch in @patches { is_hemmed(id, patch, @seams) }
+  claim every id, seam in @seams { is_shared(id, seam, @patches) }
 
 pub const planet: Planet = build()
 
@@ -67,30 +81,74 @@ fn Root.new(at: Point) -> Root {
   Root { at, east, north: at.cross(east) }
 }
 
-// Corners go counterclockwise, as seen from space.
-type Triangle = [RootId; 3]
-
 fn build() -> Planet {
   (roots, triangles) = geodesic_ball()
   seams = sew(roots, triangles)
 
   // Around a patch, the drifts add up to whole turns, apart from its slight curvature.
   var drifts = List.filled(triangles.size, 0)
-  for seam in seams {
+  var seam_between = Map<(RootId, RootId), SeamId>()
+  for id, seam in seams {
     drifts[seam.left] -= seam.drift
     drifts[seam.right] += seam.drift
+    seam_between[(seam.from, seam.to)] = id
+    seam_between[(seam.to, seam.from)] = id
   }
 
   patches = List.filled_by(triangles.size, id => {
     [a, b, c] = triangles[id]
     at = surface_above(roots[a].at + roots[b].at + roots[c].at)
-    Patch { at, half: globe.half_at(at), compass_winding: angles.whole_turns(drifts[id]) }
+    Patch {
+      at,
+      half: globe.half_at(at),
+      corners: [a, b, c],
+      sides: [seam_between[(a, b)], seam_between[(b, c)], seam_between[(c, a)]],
+      compass_winding: angles.whole_turns(drifts[id]),
+    }
   })
 
   // This runs once, as the program is built, and a ball with a hole or a fold would stop the build.
-  is_whole = roots.size == root_count and patches.size == patch_count
+  is_whole = roots.size == root_count and seams.size == seam_count and patches.size == patch_count
   if not is_whole or patches.sum(patch => patch.compass_winding) != 2 { panic("not a closed ball") }
+  for id, patch in patches {
+    if not is_hemmed(id, patch, seams) { panic("a patch's seams don't go round it") }
+  }
+
+  for id, seam in seams {
+    if not is_shared(id, seam, patches) { panic("a seam isn't a side of both its patches") }
+  }
+
   Planet { roots, seams, patches }
+}
+
+// Whether three different seams lead from corner to corner with the patch on their inner side, and
+// their drifts add up to its compass winding.
+fn is_hemmed(id: Int, patch: Patch, seams: [Seam]) -> Bool {
+  [a, b, c] = patch.corners
+  first = drift_along(seams.get(patch.sides[0]), a, b, id) else return false
+  second = drift_along(seams.get(patch.sides[1]), b, c, id) else return false
+  third = drift_along(seams.get(patch.sides[2]), c, a, id) else return false
+  a != b
+    and b != c
+    and c != a
+    and (first + second + third + patch.compass_winding * angles.full_turn).abs() <= curvature
+}
+
+// The drift on a walk between two roots, if this seam joins them and has the patch on the left.
+fn drift_along(side: Seam?, from: RootId, to: RootId, patch: Int) -> Int? {
+  seam = try side
+  if seam.from == from and seam.to == to and seam.left == patch { return seam.drift }
+  if seam.from == to and seam.to == from and seam.right == patch { -seam.drift } else { none }
+}
+
+fn is_shared(id: Int, seam: Seam, patches: [Patch]) -> Bool {
+  left = patches.get(seam.left) else return false
+  right = patches.get(seam.right) else return false
+  seam.left != seam.right and left.has_side(id) and right.has_side(id)
+}
+
+fn Patch.has_side(self, seam: Int) -> Bool {
+  @sides[0] == seam or @sides[1] == seam or @sides[2] == seam
 }
 
 fn sew(roots: [Root], triangles: [Triangle]) -> List<Seam> {

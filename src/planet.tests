@@ -1,3 +1,5 @@
+import arrays
+
 test "the planet is a closed ball of triangles" {
   expect planet.roots.size - planet.seams.size + planet.patches.size == 2
 
@@ -39,4 +41,23 @@ test "the halves are alike, and nothing lies on the border" {
 test "a heading comes back from its direction" (id: RootId, heading: Heading) {
   root = planet.roots[id]
   expect root.heading(root.direction(heading)) == heading
+}
+
+test "each patch is in the middle of its corners, which go counterclockwise" {
+  for patch in planet.patches {
+    [a, b, c] = arrays.map(patch.corners, corner => planet.roots[corner].at)
+    expect (b - a).cross(c - a).dot(patch.at) > 0.0
+    expect ((a + b + c) / 3.0 - patch.at).length() < 0.01
+    expect (patch.half == :west) == (patch.at.y < 0.0)
+  }
+}
+
+test "a patch that's sewn wrong wouldn't pass the build's checks" {
+  (patch, seam) = (planet.patches[0], planet.seams[0])
+  [a, b, c] = patch.corners
+  expect is_hemmed(0, patch, planet.seams) and is_shared(0, seam, planet.patches)
+  expect not is_hemmed(1, patch, planet.seams)
+  expect not is_hemmed(0, Patch { ..patch, corners: [a, c, b] }, planet.seams)
+  expect not is_hemmed(0, Patch { ..patch, compass_winding: 1 }, planet.seams)
+  expect not is_shared(0, Seam { ..seam, right: patch_count - 1 }, planet.patches)
 }
