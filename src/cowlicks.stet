@@ -2,7 +2,7 @@
 import ./angles
 import ./coat { Lie }
 import ./globe { Half, Point }
-import ./planet { Patch, SeamId, patch_count, planet }
+import ./planet { Patch, PatchId, SeamId, patch_count, planet }
 
 // Two whorls on one half that are this close have gathered into the great cowlick.
 const gathering_degrees = 36.0
@@ -13,7 +13,14 @@ pub table Kind | count: Int | title: Str {
   great        | 2          | "great cowlick"
 }
 
-pub data Cowlick { kind: Kind, half: Half, at: Point }
+pub data Cowlick {
+  kind: Kind,
+  half: Half,
+  at: Point,
+
+  // The great cowlick's two patches. Any other kind has one, which is given twice.
+  eyes: [PatchId; 2],
+}
 
 pub spec fn total(cowlicks: [Cowlick]) -> Int { cowlicks.sum(cowlick => cowlick.kind.count) }
 
@@ -34,6 +41,15 @@ pub fn find(lie: Lie) -> List<Cowlick> {
   // A half is called smooth exactly when its hair winds around none of its patches.
   claim every half: Half { is_smooth(result, half) == lies_flat(windings(lie), half) }
 
+  // Every cowlick has the kind, the half and the place of the patches that wind under it.
+  claim every cowlick in result { is_real(cowlick, windings(lie)) }
+
+  // A patch that winds is under exactly one cowlick, and any other patch is under none.
+  claim accounts_for(result, windings(lie))
+
+  // No two whorls are left that should have gathered.
+  claim are_apart(result)
+
   turns = windings(lie)
   var found = List<Cowlick>()
   for id, winding in turns {
@@ -43,11 +59,18 @@ pub fn find(lie: Lie) -> List<Cowlick> {
     // A half is still smooth if none of those patches on it winds.
     invariant every half: Half { is_smooth(found, half) == lies_flat(turns[..id], half) }
 
+    // The claims above hold so far, and no cowlick stands on a patch that's still to come.
+    invariant every cowlick in found { is_real(cowlick, turns) }
+    invariant every cowlick in found { cowlick.eyes[0] < id and cowlick.eyes[1] < id }
+    invariant accounts_for(found, turns[..id])
+    invariant are_apart(found)
+
+    prove standing_on(found, id) == 0
     patch = planet.patches[id]
     match winding {
       0 => {}
-      1 => add_whorl(edit found, patch.half, patch.at)
-      -1 => found.push(Cowlick { kind: :parting, half: patch.half, at: patch.at })
+      1 => add_whorl(edit found, id, patch.half, patch.at)
+      -1 => found.push(Cowlick { kind: :parting, half: patch.half, at: patch.at, eyes: [id, id] })
       else => panic("three turns of at most half a circle can't wind twice")
     }
   }
@@ -57,6 +80,43 @@ pub fn find(lie: Lie) -> List<Cowlick> {
 
 spec fn lies_flat(turns: [Int], half: Half) -> Bool {
   every id, winding in turns { winding == 0 or planet.patches.get(id)?.half != half }
+}
+
+// Whether the cowlick's eyes wind as its kind says, and it stands on the one or between the two.
+spec fn is_real(cowlick: Cowlick, turns: [Int]) -> Bool {
+  [first, second] = cowlick.eyes
+  (a, b) = (planet.patches[first], planet.patches[second])
+  if a.half != cowlick.half or b.half != cowlick.half { return false }
+  match cowlick.kind {
+    :whorl => first == second and turns.get(first) == 1 and identical(cowlick.at, a.at)
+    :parting => first == second and turns.get(first) == -1 and identical(cowlick.at, a.at)
+    :great => first != second
+      and turns.get(first) == 1
+      and turns.get(second) == 1
+      and are_close(a.at, b.at)
+      and identical(cowlick.at, globe.surface_above(a.at + b.at))
+  }
+}
+
+spec fn are_close(a: Point, b: Point) -> Bool { globe.degrees_between(a, b) < 36.0 }
+
+spec fn accounts_for(found: [Cowlick], turns: [Int]) -> Bool {
+  every id, winding in turns {
+    standing_on(found, id) == if winding == 0 { 0 } else { 1 }
+  }
+}
+
+spec fn standing_on(found: [Cowlick], patch: Int) -> Int {
+  found.count(cowlick => cowlick.eyes[0] == patch or cowlick.eyes[1] == patch)
+}
+
+spec fn are_apart(found: [Cowlick]) -> Bool {
+  every j, b in found {
+    every i in 0..j {
+      a = found[i]
+      if a.kind == :whorl and b.kind == :whorl and a.half == b.half { not are_close(a.at, b.at) }
+    }
+  }
 }
 
 // For each patch, how many full turns the hair makes on a counterclockwise walk around it.
@@ -119,10 +179,19 @@ spec fn given(lie: Lie, patch: Int, side: SeamId, done: Int) -> Int {
   if seam.left == patch { -wraps } else { wraps }
 }
 
-fn add_whorl(edit found: List<Cowlick>, half: Half, at: Point) {
+fn add_whorl(edit found: List<Cowlick>, id: PatchId, half: Half, at: Point) {
   claim total(found) == total(old found) + 1
   claim not is_smooth(found, half)
   claim is_smooth(found, half.other()) == is_smooth(old found, half.other())
+  claim if are_apart(old found) { are_apart(found) }
+
+  // The new patch comes under one cowlick, and a whorl that it gathers with keeps its own patch.
+  claim if standing_on(old found, id) == 0
+      and every other in old found { other.kind != :whorl or other.eyes[0] == other.eyes[1] } {
+    every patch: Int {
+      standing_on(found, patch) == standing_on(old found, patch) + if patch == id { 1 } else { 0 }
+    }
+  }
 
   partner = found.find_where(other => {
     other.kind == :whorl
@@ -131,8 +200,13 @@ fn add_whorl(edit found: List<Cowlick>, half: Half, at: Point) {
   })
 
   if partner is some(index) {
-    found[index] = Cowlick { kind: :great, half, at: globe.surface_above(found[index].at + at) }
+    found[index] = Cowlick {
+      kind: :great,
+      half,
+      at: globe.surface_above(found[index].at + at),
+      eyes: [found[index].eyes[0], id],
+    }
   } else {
-    found.push(Cowlick { kind: :whorl, half, at })
+    found.push(Cowlick { kind: :whorl, half, at, eyes: [id, id] })
   }
 }

@@ -41,7 +41,7 @@ test "two whorls gather only if they're close, and on one half" {
   (longitude, kinds) = each((40.0, "great"), (42.0, "whorl whorl"), (-5.0, "whorl whorl"))
   var found = List<Cowlick>()
   for at in [at_latitude(0.0, 5.0), at_latitude(0.0, longitude)] {
-    add_whorl(edit found, globe.half_at(at), at)
+    add_whorl(edit found, 0, globe.half_at(at), at)
   }
 
   expect found.map(cowlick => cowlick.kind.name).join(" ") == kinds
@@ -74,4 +74,25 @@ test "windings agree with a plain walk around each patch" (seed: Int) {
   for id, winding in windings(lie) {
     expect is_too_close_to_call.has(id) or walked[id].is_near(F64(winding), 1e-6)
   }
+}
+
+test "every cowlick lies on the half that it's charged to, even at the border" (seed: Int) {
+  found = find(tousled(seed))
+  expect found.any(cowlick => cowlick.kind == :great and cowlick.at.y.abs() < 0.2)
+  expect found.all(cowlick => (cowlick.half == :west) == (cowlick.at.y < 0.0))
+}
+
+test "a whorl and a parting add up to nothing, but their half isn't smooth" {
+  // One hair that's turned against its neighbors raises the pair.
+  west = at_latitude(0.0, -90.0)
+  var coat = Coat.with_great_cowlick(west, vec3(0.0, 0.0, 1.0))
+  id = planet.roots.find_min_by(root => degrees_between(root.at, at_latitude(25.0, 70.0)))
+    else panic("there are roots")
+  coat.hairs[id] = coat.hairs[id] * -1.0
+
+  found = find(coat.lie())
+  in_the_east = found.filter(cowlick => cowlick.half == :east)
+  expect in_the_east.map(cowlick => cowlick.kind.count).sorted() == [-1, 1]
+  expect in_the_east.all(cowlick => degrees_between(cowlick.at, planet.roots[id].at) < 6.0)
+  expect not is_smooth(found, :east)
 }

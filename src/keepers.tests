@@ -6,7 +6,7 @@ type Tenths = Int where -13 <= it <= 13
 fn view_of(half: Half, tufts: [Spot], last_stroke: Stroke? = none) -> View {
   whorls = tufts.map(tuft => {
     at = half.to_globe(tuft)
-    Cowlick { kind: :whorl, half: globe.half_at(at), at }
+    Cowlick { kind: :whorl, half: globe.half_at(at), at, eyes: [0, 0] }
   })
 
   coat = Coat.with_great_cowlick(vec3(0.0, -1.0, 0.0), vec3(0.0, 0.0, 1.0))

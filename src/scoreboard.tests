@@ -5,7 +5,12 @@ test time_of_day {
 }
 
 fn counted(kinds: [Kind]) -> Text {
-  count_out(kinds.map(kind => Cowlick { kind, half: :west, at: globe.at_latitude(0.0, -90.0) }))
+  count_out(kinds.map(kind => Cowlick {
+    kind,
+    half: :west,
+    at: globe.at_latitude(0.0, -90.0),
+    eyes: [0, 0],
+  }))
 }
 
 test counted {

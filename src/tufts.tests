@@ -1,6 +1,6 @@
 fn on_equator(kind: Kind, longitude: F64) -> Cowlick {
   at = globe.at_latitude(0.0, longitude)
-  Cowlick { kind, half: globe.half_at(at), at }
+  Cowlick { kind, half: globe.half_at(at), at, eyes: [0, 0] }
 }
 
 test "a whorl slides to the nearest whorl, or into the great cowlick" {
