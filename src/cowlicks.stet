@@ -31,6 +31,7 @@ pub fn is_smooth(cowlicks: [Cowlick], half: Half) -> Bool {
 // The cowlick that's nearest the middle of `half`. It's on that half unless the half is smooth.
 pub fn nearest(cowlicks: [Cowlick], half: Half) -> Cowlick {
   claim any cowlick in cowlicks { identical(cowlick, result) }
+  claim not cowlicks.any(other => half.depth(other.at) > half.depth(result.at))
 
   cowlicks.max_by(cowlick => half.depth(cowlick.at)) else panic("there's always a cowlick")
 }

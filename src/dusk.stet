@@ -22,7 +22,15 @@ pub data Ending { outcome: Outcome, tuft: Cowlick }
 // dusk, the loser crosses the border to reach it.
 pub fn Ending.new(played: Match) -> Ending {
   claim result.outcome == scoring.judge(played)
-  claim any cowlick in played.dusk().cowlicks { identical(cowlick, result.tuft) }
+  claim any cowlick in played.frames[played.frames.size - 1].cowlicks {
+    identical(cowlick, result.tuft)
+  }
+
+  // No tuft is further into the loser's half.
+  claim every other in played.frames[played.frames.size - 1].cowlicks {
+    loser: Half = if result.outcome.winner == :west { :east } else { :west }
+    not (loser.depth(other.at) > loser.depth(result.tuft.at))
+  }
 
   outcome = scoring.judge(played)
   Ending { outcome, tuft: cowlicks.nearest(played.dusk().cowlicks, outcome.winner.other()) }
