@@ -4,6 +4,7 @@ import ./keepers { Keeper }
 import ./matches
 import ./replay
 import ./report
+import ./scoring
 import ./tournament
 
 // Keepers comb their halves of a hairy planet. Plays every pairing, prints the standings, and
@@ -18,7 +19,25 @@ data Options {
 
 Options is cli.Cli { keepers as "KEEPER", out as "-o --out FILE" }
 
+// All luck comes from the seed, so the same command gives the same tournament.
+claim never uses Clock
+claim never uses Random
+
 fn main() -> u8 {
+  // One tournament is played. The report is of that one, and what's saved is its closest match.
+  claim tournament.play_all.calls.size <= 1
+  claim before replay.draw(played) {
+    any tournament.play_all(_, _) returned all { scoring.judge(played) == tournament.closest(all) }
+  }
+
+  claim before report.tournament_report(reported) {
+    any tournament.play_all(_, _) returned all { reported == all }
+  }
+
+  claim before io.save(_, bytes) {
+    any replay.draw(_) returned svg { bytes == svg.bytes }
+  }
+
   options = cli.read<Options>("cowlick") catch e { return cli.report(e) }
   entrants = Keeper.all.filter(keeper => options.keepers.is_empty() or options.keepers.has(keeper))
   outcomes = tournament.play_all(entrants, options.seed)
