@@ -1,3 +1,5 @@
+import ./viewer { slide_at }
+
 fn on_equator(kind: Kind, longitude: F64) -> Cowlick {
   at = globe.at_latitude(0.0, longitude)
   Cowlick { kind, half: globe.half_at(at), at, eyes: [0, 0] }
@@ -17,4 +19,23 @@ test "a tuft never slides over the border, or a long way" {
 test "a tuft is drawn on its own half's map" {
   expect stage.xy(place(on_equator(:great, -90.0))) == "314 396"
   expect stage.xy(place(on_equator(:whorl, 135.0))) == "1014 396"
+}
+
+test "the tufts are each frame's cowlicks, in their own kinds and places, and no others" {
+  played = matches.play(matches.Sides { west: :doodle, east: :chase }, 5)
+  svg = draw(played)
+  for tick in 0..=film.last_tick {
+    frame = played.frames[(tick - film.dawn_tick).clamp(0, matches.legs_per_day)]
+    drawn = slide_at(svg, tick).split_text("<use ").list()[1..].map(tuft => "{tuft.cut('>').0}")
+    expect drawn == frame.cowlicks.map(cowlick => {
+      "href='#{cowlick.kind}' transform='translate({stage.xy(place(cowlick))})'"
+    })
+  }
+}
+
+test "the great cowlick stays put until it splits, but follows a single heir" {
+  (great, left, right) =
+    (on_equator(:great, 90.0), on_equator(:whorl, 65.0), on_equator(:whorl, 110.0))
+  expect slides_to(great, [left, right]) == great
+  expect slides_to(great, [on_equator(:great, 100.0)]) == on_equator(:great, 100.0)
 }
