@@ -1,5 +1,6 @@
 #!/usr/bin/env python3
 """Watches the built program's replay as a viewer would, and compares it with the printed results."""
+import functools
 import math
 import os
 import re
@@ -9,6 +10,9 @@ import xml.etree.ElementTree as xml
 DAWN, DUSK, LAST = 4, 148, 160
 CENTERS = {"west": (314, 396), "east": (886, 396)}
 COUNTS = {"#whorl": 1, "#parting": -1, "#great": 2}
+NOUNS = {2: "great cowlick", 1: "whorl", -1: "parting"}
+COLORS = {"Esther": "#ffc933", "Chase": "#ff6b5e", "Echo": "#52c7ff", "Wisp": "#e3d5ff",
+          "Mary": "#ff8ad8", "Doodle": "#9be564", "Sage": "#3ee0c0", None: "#4a3f75"}
 
 
 def tag(element):
@@ -43,15 +47,21 @@ def shortest(degrees):
 
 class Replay:
     def __init__(self, path):
-        self.parts = {element.get("id"): element for element in xml.parse(path).iter()}
+        self.svg = xml.parse(path).getroot()
+        self.layers = self.svg[-1]
+        self.parts = {element.get("id"): element for element in self.svg.iter()}
         self.dashes = [(numbers(root.get("transform")), track(root[0])) for root in self.parts["fur"]]
 
     def shown(self, part, kind, tick):
         return [each for each in visible(self.parts[part], tick) if tag(each) == kind]
 
+    @functools.cache
     def tufts(self, tick):
         return [(numbers(use.get("transform")), COUNTS[use.get("href")])
                 for use in self.shown("tufts", "use", tick)]
+
+    def is_smooth(self, half, tick):
+        return all(math.dist(at, CENTERS[half]) > 257 for at, _ in self.tufts(tick))
 
     def winding(self, center, radius, tick):
         """How many times the dashes turn around, along a ring.
@@ -96,6 +106,98 @@ def check_strokes_turn_the_dashes(replay):
     assert len(errors) >= 15 and sorted(errors)[len(errors) // 2] < 15, errors
 
 
+def check_the_trail_is_under_the_keeper(replay):
+    paths = [track(replay.parts[half]) for half in CENTERS]
+    for tick in range(LAST + 1):
+        trails = [numbers(trail.get("points")) for trail in replay.shown("figures", "polyline", tick)]
+        if DAWN <= tick < DUSK:
+            turn = (tick - DAWN) // 4
+            steps = paths[turn % 2][DAWN + 4 * turn:][:5]
+            assert trails == [sum(steps, [])], tick
+            assert all(math.dist(step, CENTERS["east" if turn % 2 else "west"]) < 256 for step in steps)
+        else:
+            assert trails == [], tick
+
+
+def check_halos(replay):
+    """A half has a halo while it has no tuft, until the sun is down."""
+    for half, center in CENTERS.items():
+        [ground] = [layer for layer in replay.layers if numbers(layer.get("transform", "")) == list(center)]
+        for tick in range(LAST + 1):
+            has_halo = any(float(each.get("r", 0)) > 280 for each in visible(ground, tick))
+            assert has_halo == (replay.is_smooth(half, tick) and tick <= DUSK), (half, tick)
+
+
+def check_the_scoreboard(replay, names):
+    """The clock, the count, both scores and the strip all keep up with the tufts."""
+    *cells, cover = replay.parts["scoreboard"][-1]
+    assert len(cells) == DUSK - DAWN
+    uncovered = [x for [x] in track(cover)]
+    minutes = dict.fromkeys(names, 0)
+    for tick in range(LAST + 1):
+        legs = min(max(tick - DAWN, 0), DUSK - DAWN)
+        assert [cell for cell in cells if float(cell.get("x")) < uncovered[tick]] == cells[:legs], tick
+        if DAWN < tick <= DUSK:
+            scorer = next((half for half in names if replay.is_smooth(half, tick)), None)
+            assert cells[legs - 1].get("fill") == COLORS[names.get(scorer)], tick
+            if scorer:
+                minutes[scorer] += 5
+
+        clock, tally, *captions = replay.shown("scoreboard", "text", tick)
+        assert clock.text == f"{6 + legs // 12:02}:{legs % 12 * 5:02}", tick
+        counts = [count for _, count in replay.tufts(tick)]
+        terms = re.findall(r"(\d+) (great cowlick|whorl|parting)", tally.text)
+        assert set(terms) == {(str(counts.count(count)), NOUNS[count]) for count in counts}, tick
+        assert tally.text.endswith(" = 2"), tick
+        for (half, name), score in zip(names.items(), captions[::2], strict=True):
+            assert score.text == f"{name} · {minutes[half] // 60}h {minutes[half] % 60:02}m smooth", tick
+            assert abs(float(score.get("x")) - CENTERS[half][0]) < 100
+
+
+def check_colors(replay, names):
+    """A keeper's figure and their score have their own color, and never the other's."""
+    scores = [group for group in replay.parts["scoreboard"] if group.get("fill") in COLORS.values()]
+    for (half, name), score in zip(names.items(), scores, strict=True):
+        paints = {each.get(paint) for each in replay.parts[half].iter() for paint in ("fill", "stroke")}
+        assert paints & set(COLORS.values()) == {COLORS[name]}, name
+        assert score.get("fill") == COLORS[name] and name in "".join(score.itertext())
+
+
+def check_the_caption(replay, names, printed):
+    verdict = printed.splitlines()[-2]
+    [loser] = [name for name in names.values() if f"{name} won" not in verdict]
+    ending = [f"{loser} sits down beside the tuft.", verdict]
+    for tick, expected in ((0, ["The Cowlick That Stayed"]), (LAST, ending)):
+        in_the_sky = [each.text for each in visible(replay.layers, tick)
+                      if tag(each) == "text" and float(each.get("y")) < 100]
+        assert in_the_sky == expected, in_the_sky
+
+
+def check_the_still_picture(replay):
+    """Whatever follows the film's clock plays once, and a viewer that can't animate sees its end."""
+    followers = 0
+    for element in replay.svg.iter():
+        for child in element:
+            is_gesture = child.get("repeatDur") or child.get("repeatCount")
+            if child.get("values") and not is_gesture:
+                assert (child.get("dur"), child.get("fill"), child.get("begin")) == ("56s", "freeze", None)
+                last = child.get("values").split(";")[-1]
+                still = f"{child.get('type')}({last})" if child.get("type") else last
+                assert element.get(child.get("attributeName")) == still
+                followers += 1
+    assert followers > 2 * len(replay.dashes)
+
+
+def check_tufts_slide_on_time(replay):
+    """A tuft slides during the one tick that it's shown, to where a tuft stands at the next."""
+    for tick in range(LAST):
+        for use in replay.shown("tufts", "use", tick):
+            for slide in use:
+                assert numbers(slide.get("begin") + " " + slide.get("dur")) == [round(tick * 0.35, 2), 0.35]
+                assert numbers(slide.get("from")) == numbers(use.get("transform"))
+                assert numbers(slide.get("to")) in [at for at, _ in replay.tufts(tick + 1)]
+
+
 def check_score_and_ending(replay, printed):
     scores = re.findall(r"(\*?)(\d+)-(\d+)(\*?)", printed)
     closest = min(abs(int(west) - int(east)) for _, west, east, _ in scores)
@@ -119,10 +221,18 @@ def check_score_and_ending(replay, printed):
             assert any(math.dist(seat, at) < 70 for at, _ in replay.tufts(LAST))
 
 
-# The whole field, a tie on time, a rout, and curved strokes.
-for arguments in ([], ["--seed", "4"], ["wisp", "sage"], ["doodle", "mary"]):
+# The whole field, a tie on time for each side, a rout, and curved strokes.
+for arguments in ([], ["--seed", "4"], ["--seed", "21"], ["wisp", "sage"], ["doodle", "mary"]):
     printed = subprocess.check_output([os.environ["PROGRAM"], *arguments], text=True)
     replay = Replay("cowlick.svg")
     check_tufts_match_the_dashes(replay)
     check_strokes_turn_the_dashes(replay)
     check_score_and_ending(replay, printed)
+    names = dict(zip(CENTERS, re.search(r"was (\w+) \(west\) against (\w+)", printed).groups()))
+    check_the_trail_is_under_the_keeper(replay)
+    check_halos(replay)
+    check_the_scoreboard(replay, names)
+    check_colors(replay, names)
+    check_the_caption(replay, names, printed)
+    check_the_still_picture(replay)
+    check_tufts_slide_on_time(replay)
