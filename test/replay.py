@@ -29,13 +29,17 @@ def track(element):
     return [numbers(value) for value in animation.get("values").split(";")]
 
 
+def value_at(animation, tick):
+    """The value of the last cue that has come by this tick."""
+    cues = zip(animation.get("keyTimes").split(";"), animation.get("values").split(";"))
+    return [value for time, value in cues if round(float(time) * LAST) <= tick][-1]
+
+
 def visible(element, tick):
     """Yields the element and all that's inside it, unless it's hidden at this tick."""
     for child in element:
-        if child.get("attributeName") == "display":
-            cues = zip(child.get("keyTimes").split(";"), child.get("values").split(";"))
-            if [value for time, value in cues if round(float(time) * LAST) <= tick][-1] == "none":
-                return
+        if child.get("attributeName") == "display" and value_at(child, tick) == "none":
+            return
     yield element
     for child in element:
         yield from visible(child, tick)
@@ -154,13 +158,14 @@ def check_the_scoreboard(replay, names):
             assert abs(float(score.get("x")) - CENTERS[half][0]) < 100
 
 
-def check_colors(replay, names):
-    """A keeper's figure and their score have their own color, and never the other's."""
+def check_who_is_who(replay, names, printed):
+    """A keeper's figure and score have that keeper's color and habit, and never the other's."""
     scores = [group for group in replay.parts["scoreboard"] if group.get("fill") in COLORS.values()]
     for (half, name), score in zip(names.items(), scores, strict=True):
         paints = {each.get(paint) for each in replay.parts[half].iter() for paint in ("fill", "stroke")}
         assert paints & set(COLORS.values()) == {COLORS[name]}, name
         assert score.get("fill") == COLORS[name] and name in "".join(score.itertext())
+        assert re.search(rf"^\d  {name} .*  {score[-1].text}$", printed, re.MULTILINE), name
 
 
 def check_the_caption(replay, names, printed):
@@ -198,6 +203,51 @@ def check_tufts_slide_on_time(replay):
                 assert numbers(slide.get("to")) in [at for at, _ in replay.tufts(tick + 1)]
 
 
+def check_tufts_can_be_seen(replay):
+    """Each kind has a drawing of its own, and the tufts and keepers are painted over the fur."""
+    shapes = [{path.get("d") for path in replay.parts[kind[1:]] if tag(path) == "path"} for kind in COUNTS]
+    assert all(len(shape) == 1 for shape in shapes) and len(set.union(*shapes)) == len(COUNTS)
+    layers = [layer.get("id") for layer in replay.layers]
+    assert layers.index("fur") < layers.index("tufts") < layers.index("figures")
+
+
+def check_dashes_turn_and_change_color(replay):
+    """A dash turns the short way round, and its color goes by the way that it points."""
+    colors = {}
+    for root, (_, turns) in zip(replay.parts["fur"], replay.dashes):
+        assert all(abs(now - before) <= 180 for [before], [now] in zip(turns, turns[1:]))
+        for tick in range(0, LAST + 1, 8):
+            eighth = round(turns[tick][0] / 45) % 8
+            colors.setdefault(eighth, set()).add(value_at(root[0][1], tick))
+    assert all(len(each) == 1 for each in colors.values()) and len(set.union(*colors.values())) == 8
+
+
+def is_mirrored(replay, half, tick):
+    return any(group.get("transform") == "scale(-1 1)" for group in replay.shown(half, "g", tick))
+
+
+def check_keepers_face_forward(replay):
+    for half in CENTERS:
+        path = track(replay.parts[half])
+        for tick in range(DUSK):
+            step = path[tick + 1][0] - path[tick][0]
+            assert abs(step) < 1 or is_mirrored(replay, half, tick) == (step < 0), (half, tick)
+
+
+def check_nightfall(replay):
+    """It ends in the dark, but for a pool of light on the loser and the tuft that they face."""
+    assert sum(bytes.fromhex(replay.layers[0].get("fill")[1:])) < 3 * 128
+    [shade] = [layer for layer in replay.layers if layer.get("fill-rule") == "evenodd"]
+    assert float(value_at(shade[0], DUSK)) == 0 and float(shade.get("opacity")) > 0.25
+
+    pool = numbers(shade.get("d").split("M")[2])[:2]
+    [loser] = [half for half in CENTERS if replay.parts[half].find(".//*[@class='sitting']") is not None]
+    x, y = track(replay.parts[loser])[LAST]
+    ahead = (x - 66 if is_mirrored(replay, loser, LAST) else x + 66, y)
+    assert any(math.dist(ahead, at) < 3 for at, _ in replay.tufts(LAST))
+    assert math.dist(pool, (x, y)) < 60 and math.dist(pool, ahead) < 60
+
+
 def check_score_and_ending(replay, printed):
     scores = re.findall(r"(\*?)(\d+)-(\d+)(\*?)", printed)
     closest = min(abs(int(west) - int(east)) for _, west, east, _ in scores)
@@ -232,7 +282,11 @@ for arguments in ([], ["--seed", "4"], ["--seed", "21"], ["wisp", "sage"], ["doo
     check_the_trail_is_under_the_keeper(replay)
     check_halos(replay)
     check_the_scoreboard(replay, names)
-    check_colors(replay, names)
+    check_who_is_who(replay, names, printed)
     check_the_caption(replay, names, printed)
     check_the_still_picture(replay)
     check_tufts_slide_on_time(replay)
+    check_tufts_can_be_seen(replay)
+    check_dashes_turn_and_change_color(replay)
+    check_keepers_face_forward(replay)
+    check_nightfall(replay)
