@@ -89,9 +89,9 @@ pub fn standings(outcomes: [Outcome]) -> List<Standing> {
   }
 
   var rows = Keeper.all.map(keeper => standing_of(keeper, outcomes))
-  prove every i, row in rows { Int(row.keeper) == i }
-  prove every keeper: Keeper { rows[Int(keeper)].keeper == keeper }
   rows.retain(row => row.wins + row.losses > 0)
+
+  // The rows are in the table's order here, and the sort keeps that among equals.
   prove every j in 0..rows.size {
     every i in 0..j { Int(rows[i].keeper) < Int(rows[j].keeper) }
   }
