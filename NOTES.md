@@ -33,4 +33,6 @@
   with the most passes is replayed, and of those the first that was played.
 - The replay replaces any file of its name. If it can't be saved, no standings are printed and the
   exit code is 1. A wrong command line, or only one keeper, exits with 2.
+- In the replay, a dotted trail shows the whole of the stroke that's being made. The strip along the
+  bottom has a cell for every five minutes, in the color of the keeper who scored them.
 - A viewer that can't animate shows the replay's last scene.

@@ -31,21 +31,55 @@ together are the great cowlick (+2). A match has 36 strokes, from 06:00 to 18:00
 minutes a half with no cowlick on it earns those minutes. NOTES.md has the finer rules.
 
 ## What's proved, and what's only tested
-Proved, for every call that returns:
+Each of these is proved for every call that returns, as far as the limit that follows it.
+
+**The cowlicks**
 - However the hair lies, the cowlicks total two, and the two halves are never smooth at once.
-- Every frame of a match holds just the cowlicks that are found from its own hair. A half is called
-  smooth exactly when none of its patches is counted as winding. That those counts match the hair's
-  real turning is only tested, against a plain walk around each patch.
+- A patch's count is how far the three hairs at its corners turn on a walk around it, to within a
+  degree, and it's never more than one turn either way. That walk allows for how compasses differ
+  along each seam. Those allowances, where the patches lie, and reading a hair's direction as a
+  compass heading are only tested.
+- Each patch that winds is under exactly one cowlick, and no other patch is under any. A whorl or a
+  parting has its patch's kind, half and place. The great cowlick stands between two whorls on one
+  half that are within 36 degrees, and no two such whorls are left ungathered. Measuring that
+  distance, and finding the point between, are only tested.
+- A half is called smooth exactly when none of its patches winds.
+
+**A match**
+- The morning's hair depends on the seed alone.
+- The keepers take turns, west first. Each recorded stroke is what that turn's keeper chose, given
+  the hair as it then lay, its cowlicks and the stroke before. Their habits are only tested.
+- Each frame shows the hair of the frame before, after the next leg of the recorded stroke on that
+  keeper's half, and holds just the cowlicks that are found from it. What a leg does to the hair,
+  including where the comb lands and how the hair settles, is only tested.
+- Each of a stroke's five steps is inside the rim of its keeper's map. That the rim is the border of
+  their half is only tested.
+
+**The results**
 - A half scores five minutes for each frame after dawn in which it's smooth. The two scores never
-  add up to more than the day, and the winner never has less than the loser.
-- Every two entrants play exactly once from each side.
-- No match has a smaller margin than the one that's picked as the closest.
-- The tuft that's picked for the ending is one of dusk's cowlicks.
+  add up to more than the day, the winner never has less than the loser, and a tie goes to the half
+  that was smooth last. Counting the passes is only tested.
+- Every two entrants play exactly once from each side, all with the same seed.
+- The standings have one row for each keeper who played, with all of their minutes, wins and losses.
+  They go by time, then by wins, and then in the order that the program lists the keepers. That this
+  is the table's order above is only tested.
+- No match has a smaller margin than the one that's picked as the closest. Among equals, it's the
+  first with the most passes.
+- The report is made from the one tournament that's played, and the replay that's saved is drawn
+  from a match with the sides and the result of its closest. That they're printed and saved at all,
+  and reading the command line, are only tested.
+- The tuft that's picked for the ending is one of dusk's cowlicks, and no other is further toward
+  the middle of the loser's half. Measuring that is only tested.
 
-Checked as the program is built: east winds twice in all over the bare planet, which the total of
-two rests on. Checked at run time: no patch winds twice, and someone was smooth at some time.
+Checked as the program is built: each patch has three seams that go round it, each seam is a side of
+both its patches, and east winds twice in all over the bare planet. The proofs about the cowlicks
+rest on those. The compiler also checks that the program never reads the clock or the machine's
+randomness. Checked at run time: someone was smooth at some time, and a keeper aims at a finite spot.
 
-Only tested: the comb and the settling of the hair, the keepers' habits, taking turns, adding up the
-standings, the same seed giving the same tournament, and all of the printing and drawing.
-test/replay.py reads the built program's SVG back, and checks that the tufts match the dashes, the
-dashes follow the keepers' strokes, the scores are the closest match's, and the loser sits by a tuft.
+Also only tested: that the same command gives the same bytes, and all of the printing and drawing.
+The tests in src/ compare the trail, the keepers, the combs, the dashes and the tufts with a real
+match at every tick. test/replay.py reads the built program's SVG back as a viewer would. It checks
+the tufts against the dashes, the dashes and the trail against the keepers' paths, the halos and the
+scoreboard against the tufts, and the ending and its caption against the printed results. It also
+checks that a viewer that can't animate gets the last scene. No test plays the SVG in a browser, or
+judges how the scenery and the costumes look.
