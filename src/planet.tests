@@ -1,5 +1,3 @@
-import arrays
-
 test "the planet is a closed ball of triangles" {
   expect planet.roots.size - planet.seams.size + planet.patches.size == 2
 
@@ -45,7 +43,7 @@ test "a heading comes back from its direction" (id: RootId, heading: Heading) {
 
 test "each patch is in the middle of its corners, which go counterclockwise" {
   for patch in planet.patches {
-    [a, b, c] = arrays.map(patch.corners, corner => planet.roots[corner].at)
+    [a, b, c] = patch.corners.map(corner => planet.roots[corner].at) else panic("three corners")
     expect (b - a).cross(c - a).dot(patch.at) > 0.0
     expect ((a + b + c) / 3.0 - patch.at).length() < 0.01
     expect (patch.half == :west) == (patch.at.y < 0.0)
