@@ -4,6 +4,11 @@ test "dawn finds the great cowlick alone in the west" (seed: Int) {
   expect Frame(dawn_coat(seed)).cowlicks.map(found => (found.kind, found.half)) == [(:great, :west)]
 }
 
+test "dawn finds it alone even where these seeds first put it, on hairs that would tangle it" {
+  dawn = play(Sides { west: :echo, east: :wisp }, each(2137, 2346, 13130)).frames[0]
+  expect dawn.cowlicks.map(found => (found.kind, found.half)) == [(:great, :west)]
+}
+
 test "the keepers take turns, west first" {
   played = play(Sides { west: :wisp, east: :esther }, 1)
   for turn, stroke in played.strokes {
