@@ -74,6 +74,9 @@ pub fn play(sides: Sides, seed: Int) -> Match {
   // The morning's hair depends on the seed alone.
   claim identical(result.coats[0], dawn_coat(seed))
 
+  // The day begins with the great cowlick in the west, and no other tuft anywhere.
+  claim result.frames[0].cowlicks is [only] and only.kind == :great and only.half == :west
+
   // The keepers take turns, one stroke each.
   claim every turn in 0..strokes_per_day {
     was_chosen(turn, sides, seed, result.strokes, result.coats)
