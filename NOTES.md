@@ -20,7 +20,7 @@
 7. The same command always gives the same tournament.
 
 ## Other rules
-- The great cowlick starts in the west, and the west makes the first stroke.
+- The great cowlick starts alone in the west, and the west makes the first stroke.
 - A comb near the border reaches over it, though its keeper doesn't.
 - Hair settles as the day goes on: it leans toward its neighbors, loosens, and creeps back toward a
   single great cowlick. So cowlicks also move where no comb is.

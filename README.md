@@ -46,7 +46,8 @@ Each of these is proved for every call that returns, as far as the limit that fo
 - A half is called smooth exactly when none of its patches winds.
 
 **A match**
-- The morning's hair depends on the seed alone.
+- The morning's hair depends on the seed alone, and shows just the great cowlick, in the west. That's
+  checked on every run, and a morning that fails is drawn again. That one is found is only tested.
 - The keepers take turns, west first. Each recorded stroke is what that turn's keeper chose, given
   the hair as it then lay, its cowlicks and the stroke before. Their habits are only tested.
 - Each frame shows the hair of the frame before, after the next leg of the recorded stroke on that

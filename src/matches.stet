@@ -50,10 +50,17 @@ pub fn whose_turn(turn: Int) -> Half {
 
 // The great cowlick, somewhere well inside the west half.
 fn dawn_coat(seed: Int) -> Coat {
+  claim cowlicks.find(result.lie()) is [only] and only.kind == :great and only.half == :west
+
   var rng = random.new(seed)
-  at = Half.west.to_globe(vec2(rng.float() - 0.5, rng.float() - 0.5) * 0.8)
-  toward = at.cross(vec3(rng.normal(), rng.normal(), rng.normal()))
-  Coat.with_great_cowlick(at, globe.surface_above(toward))
+  loop {
+    at = Half.west.to_globe(vec2(rng.float() - 0.5, rng.float() - 0.5) * 0.8)
+    toward = at.cross(vec3(rng.normal(), rng.normal(), rng.normal()))
+    coat = Coat.with_great_cowlick(at, globe.surface_above(toward))
+
+    // About one in 2,400 falls among the hairs so awkwardly that they show it as a tangle.
+    if cowlicks.find(coat.lie()) is [Cowlick { kind: :great, half: :west, .. }] { return coat }
+  }
 }
 
 // The coat after one leg of a stroke.
