@@ -3,6 +3,7 @@ import random
 import vectors { vec3 }
 import ./coat { Coat }
 import ./globe { at_latitude, degrees_between }
+import ./matches
 
 fn has_near(found: [Cowlick], kind: Kind, at: Point) -> Bool {
   found.any(cowlick => cowlick.kind == kind and degrees_between(cowlick.at, at) < 8.0)
@@ -45,6 +46,26 @@ test "two whorls gather only if they're close, and on one half" {
   }
 
   expect found.map(cowlick => cowlick.kind.name).join(" ") == kinds
+}
+
+// The same hair, on a planet that has made half a turn about its poles.
+fn half_turned(lie: Lie) -> Lie {
+  var turned = copy lie
+  for id, root in planet.roots {
+    opposite = vec3(-root.at.x, -root.at.y, root.at.z)
+    twin = planet.roots.find_max_by(other => other.at.dot(opposite)) else panic("there are roots")
+    turned.headings[twin] = lie.headings[id]
+  }
+
+  turned
+}
+
+test "a stray whorl doesn't take an eye from the great cowlick, on either half" {
+  // Here two whorls are 8 degrees apart, and a third is nearly 36 degrees from one of them.
+  lie = matches.play(matches.Sides { west: :esther, east: :echo }, 130).frames[34].lie
+  found = find(if each(false, true) { half_turned(lie) } else { lie })
+  [great] = found.filter(cowlick => cowlick.kind == :great) else panic("there should be one")
+  expect degrees_between(planet.patches[great.eyes[0]].at, planet.patches[great.eyes[1]].at) < 9.0
 }
 
 test "even tousled hair totals two" (seed: Int) {
