@@ -51,6 +51,9 @@ pub fn find(lie: Lie) -> List<Cowlick> {
   // No two whorls are left that should have gathered.
   claim are_apart(result)
 
+  // No whorl has gathered with a further one while a nearer one would have had it.
+  claim are_well_matched(result)
+
   turns = windings(lie)
   var found = List<Cowlick>()
   for id, winding in turns {
@@ -118,6 +121,29 @@ spec fn are_apart(found: [Cowlick]) -> Bool {
       if a.kind == :whorl and b.kind == :whorl and a.half == b.half { not are_close(a.at, b.at) }
     }
   }
+}
+
+spec fn are_well_matched(found: [Cowlick]) -> Bool {
+  every j, b in found {
+    every i in 0..j { not would_rather_gather(found[i], b) }
+  }
+}
+
+// Whether a whorl of each is nearer to the other than either is to its own partner.
+spec fn would_rather_gather(a: Cowlick, b: Cowlick) -> Bool {
+  if a.kind == :parting or b.kind == :parting or a.half != b.half { return false }
+  any one in a.eyes {
+    any other in b.eyes { gap(one, other) < span(a) and gap(one, other) < span(b) }
+  }
+}
+
+// A whorl that has no partner would take any that's close enough.
+spec fn span(cowlick: Cowlick) -> F64 {
+  if cowlick.kind == :great { gap(cowlick.eyes[0], cowlick.eyes[1]) } else { 36.0 }
+}
+
+spec fn gap(a: PatchId, b: PatchId) -> F64 {
+  globe.degrees_between(planet.patches[min(a, b)].at, planet.patches[max(a, b)].at)
 }
 
 // For each patch, how many full turns the hair makes on a counterclockwise walk around it.
