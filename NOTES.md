@@ -24,7 +24,8 @@
 - A comb near the border reaches over it, though its keeper doesn't.
 - Hair settles as the day goes on: it leans toward its neighbors, loosens, and creeps back toward a
   single great cowlick. So cowlicks also move where no comb is.
-- Two whorls are the great cowlick if they're within 36 degrees and on the same half.
+- Two whorls are the great cowlick if they're within 36 degrees and on the same half. Where there's
+  a choice, the nearest two gather first. Of pairs that are equally near, any may.
 - A whorl and a parting on one half add up to nothing, but that half still isn't smooth.
 - Echo and Mary answer a stroke at the same place on their own half, and with the same touch. When
   they open a match, Echo combs north through the middle, and Mary south.

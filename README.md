@@ -41,8 +41,9 @@ Each of these is proved for every call that returns, as far as the limit that fo
   compass heading are only tested.
 - Each patch that winds is under exactly one cowlick, and no other patch is under any. A whorl or a
   parting has its patch's kind, half and place. The great cowlick stands between two whorls on one
-  half that are within 36 degrees, and no two such whorls are left ungathered. Measuring that
-  distance, and finding the point between, are only tested.
+  half that are within 36 degrees. Two such whorls are only left apart if one of them has gathered
+  with another that's at least as near. Measuring that distance, and finding the point between, are
+  only tested.
 - A half is called smooth exactly when none of its patches winds.
 
 **A match**

@@ -55,6 +55,66 @@ pub fn find(lie: Lie) -> List<Cowlick> {
   claim are_well_matched(result)
 
   turns = windings(lie)
+  var found = whorls_and_partings(turns)
+  while nearest_whorls(found) is some((first, second)) {
+    // Gathering keeps all of the above true, but for the whorls that are still to gather.
+    invariant total(found) == 2
+    invariant every half: Half { is_smooth(found, half) == lies_flat(turns, half) }
+    invariant every cowlick in found { is_real(cowlick, turns) }
+    invariant accounts_for(found, turns)
+    invariant are_in_order(found)
+    invariant every j, b in found {
+      every i in 0..j {
+        if found[i].kind == :great or b.kind == :great { not would_rather_gather(found[i], b) }
+      }
+    }
+
+    (a, b) = (found[first], found[second])
+    at = globe.surface_above(a.at + b.at)
+    great = Cowlick { kind: :great, half: a.half, at, eyes: [a.eyes[0], b.eyes[0]] }
+
+    // No whorl that's left is nearer to either, and no pair that gathered earlier wanted them.
+    prove span(great) == globe.degrees_between(a.at, b.at) and span(great) < 36.0
+    prove every other in found {
+      if other.kind == :great {
+        not would_rather_gather(other, a) and not would_rather_gather(other, b)
+      }
+    }
+
+    prove every k, other in found {
+      if other.kind == :whorl and other.half == a.half and k != first {
+        not (gap(other.eyes[0], a.eyes[0]) < span(great))
+      }
+    }
+
+    prove every k, other in found {
+      if other.kind == :whorl and other.half == a.half and k != second {
+        not (gap(other.eyes[0], b.eyes[0]) < span(great))
+      }
+    }
+
+    prove every k, other in found {
+      if k != first and k != second {
+        not would_rather_gather(other, great) and not would_rather_gather(great, other)
+      }
+    }
+
+    found[first] = great
+    found.remove(second)
+  }
+
+  found
+}
+
+// One for each patch that winds.
+fn whorls_and_partings(turns: [Int]) -> List<Cowlick> {
+  require turns.size == patch_count
+
+  claim total(result) == turns.sum()
+  claim every half: Half { is_smooth(result, half) == lies_flat(turns, half) }
+  claim every cowlick in result { is_real(cowlick, turns) and cowlick.kind != :great }
+  claim accounts_for(result, turns) and are_in_order(result)
+
   var found = List<Cowlick>()
   for id, winding in turns {
     // What has been found so far accounts for exactly the patches that have been visited.
@@ -64,22 +124,80 @@ pub fn find(lie: Lie) -> List<Cowlick> {
     invariant every half: Half { is_smooth(found, half) == lies_flat(turns[..id], half) }
 
     // The claims above hold so far, and no cowlick stands on a patch that's still to come.
-    invariant every cowlick in found { is_real(cowlick, turns) }
+    invariant every cowlick in found { is_real(cowlick, turns) and cowlick.kind != :great }
     invariant every cowlick in found { cowlick.eyes[0] < id and cowlick.eyes[1] < id }
-    invariant accounts_for(found, turns[..id])
-    invariant are_apart(found)
+    invariant accounts_for(found, turns[..id]) and are_in_order(found)
 
     prove standing_on(found, id) == 0
-    patch = planet.patches[id]
-    match winding {
-      0 => {}
-      1 => add_whorl(edit found, id, patch.half, patch.at)
-      -1 => found.push(Cowlick { kind: :parting, half: patch.half, at: patch.at, eyes: [id, id] })
+    kind: Kind = match winding {
+      0 => continue
+      1 => :whorl
+      -1 => :parting
       else => panic("three turns of at most half a circle can't wind twice")
     }
+
+    patch = planet.patches[id]
+    found.push(Cowlick { kind, half: patch.half, at: patch.at, eyes: [id, id] })
   }
 
   found
+}
+
+// The positions of the two whorls on one half that are nearest each other, if any are close enough
+// to gather.
+fn nearest_whorls(found: [Cowlick]) -> (Int, Int)? {
+  claim if result is none { are_apart(found) }
+  claim if result is some((first, second)) {
+    0 <= first < second < found.size
+      and could_gather(found[first], found[second], 36.0)
+      and none_within(found, globe.degrees_between(found[first].at, found[second].at))
+  }
+
+  var pair: (Int, Int)? = none, least = gathering_degrees
+  for j, b in found {
+    // `pair` is `least` apart, and no two that have been compared are nearer.
+    invariant is_best_so_far(found, pair, least) and none_within(found[..j], least)
+
+    for i, a in found[..j] {
+      invariant is_best_so_far(found, pair, least) and none_within(found[..j], least)
+      invariant every earlier in 0..i { not could_gather(found[earlier], b, least) }
+
+      if a.kind != :whorl or b.kind != :whorl or a.half != b.half { continue }
+      degrees = globe.degrees_between(a.at, b.at)
+      if degrees < least {
+        pair = (i, j)
+        least = degrees
+      }
+    }
+  }
+
+  pair
+}
+
+spec fn is_best_so_far(found: [Cowlick], pair: (Int, Int)?, least: F64) -> Bool {
+  (first, second) = pair else return least == 36.0
+  0 <= first < second < found.size
+    and could_gather(found[first], found[second], 36.0)
+    and least == globe.degrees_between(found[first].at, found[second].at)
+}
+
+spec fn could_gather(a: Cowlick, b: Cowlick, degrees: F64) -> Bool {
+  a.kind == :whorl
+    and b.kind == :whorl
+    and a.half == b.half
+    and globe.degrees_between(a.at, b.at) < degrees
+}
+
+spec fn none_within(found: [Cowlick], degrees: F64) -> Bool {
+  every j, b in found {
+    every i in 0..j { not could_gather(found[i], b, degrees) }
+  }
+}
+
+spec fn are_in_order(found: [Cowlick]) -> Bool {
+  every j, b in found {
+    every i in 0..j { found[i].eyes[0] < b.eyes[0] }
+  }
 }
 
 spec fn lies_flat(turns: [Int], half: Half) -> Bool {
@@ -132,9 +250,14 @@ spec fn are_well_matched(found: [Cowlick]) -> Bool {
 // Whether a whorl of each is nearer to the other than either is to its own partner.
 spec fn would_rather_gather(a: Cowlick, b: Cowlick) -> Bool {
   if a.kind == :parting or b.kind == :parting or a.half != b.half { return false }
-  any one in a.eyes {
-    any other in b.eyes { gap(one, other) < span(a) and gap(one, other) < span(b) }
-  }
+  is_tempting(a, b, gap(a.eyes[0], b.eyes[0]))
+    or is_tempting(a, b, gap(a.eyes[0], b.eyes[1]))
+    or is_tempting(a, b, gap(a.eyes[1], b.eyes[0]))
+    or is_tempting(a, b, gap(a.eyes[1], b.eyes[1]))
+}
+
+spec fn is_tempting(a: Cowlick, b: Cowlick, degrees: F64) -> Bool {
+  degrees < span(a) and degrees < span(b)
 }
 
 // A whorl that has no partner would take any that's close enough.
@@ -204,36 +327,4 @@ spec fn given(lie: Lie, patch: Int, side: SeamId, done: Int) -> Int {
   seam = planet.seams[side]
   wraps = (lie.headings[seam.to] - lie.headings[seam.from] - seam.drift + 1800).floor_div(3600)
   if seam.left == patch { -wraps } else { wraps }
-}
-
-fn add_whorl(edit found: List<Cowlick>, id: PatchId, half: Half, at: Point) {
-  claim total(found) == total(old found) + 1
-  claim not is_smooth(found, half)
-  claim is_smooth(found, half.other()) == is_smooth(old found, half.other())
-  claim if are_apart(old found) { are_apart(found) }
-
-  // The new patch comes under one cowlick, and a whorl that it gathers with keeps its own patch.
-  claim if standing_on(old found, id) == 0
-      and every other in old found { other.kind != :whorl or other.eyes[0] == other.eyes[1] } {
-    every patch: Int {
-      standing_on(found, patch) == standing_on(old found, patch) + if patch == id { 1 } else { 0 }
-    }
-  }
-
-  partner = found.find_where(other => {
-    other.kind == :whorl
-      and other.half == half
-      and globe.degrees_between(other.at, at) < gathering_degrees
-  })
-
-  if partner is some(index) {
-    found[index] = Cowlick {
-      kind: :great,
-      half,
-      at: globe.surface_above(found[index].at + at),
-      eyes: [found[index].eyes[0], id],
-    }
-  } else {
-    found.push(Cowlick { kind: :whorl, half, at, eyes: [id, id] })
-  }
 }

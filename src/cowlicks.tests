@@ -39,13 +39,12 @@ test "the great cowlick is found where it was put, and the other half is smooth"
 }
 
 test "two whorls gather only if they're close, and on one half" {
-  (longitude, kinds) = each((40.0, "great"), (42.0, "whorl whorl"), (-5.0, "whorl whorl"))
-  var found = List<Cowlick>()
-  for at in [at_latitude(0.0, 5.0), at_latitude(0.0, longitude)] {
-    add_whorl(edit found, 0, globe.half_at(at), at)
-  }
+  (longitude, do_gather) = each((40.0, true), (42.0, false), (-5.0, false))
+  whorls = [at_latitude(0.0, 5.0), at_latitude(0.0, longitude)].map(at => {
+    Cowlick { kind: :whorl, half: globe.half_at(at), at, eyes: [0, 0] }
+  })
 
-  expect found.map(cowlick => cowlick.kind.name).join(" ") == kinds
+  expect nearest_whorls(whorls) == if do_gather { (0, 1) } else { none }
 }
 
 // The same hair, on a planet that has made half a turn about its poles.
