@@ -16,3 +16,18 @@ test "the loser ends beside a real tuft, facing it, and the winner ends well awa
   expect (ending.last_place(winner) - stage.center(winner)).length() < stage.radius
   expect (ending.last_place(winner) - ending.last_place(loser)).length() > 110.0
 }
+
+// Whether a keeper who stands with their feet here is in front of the middle of the tuft. A keeper
+// is 56 pixels from hand to hand and 80 tall, and the middle of a tuft is 23 above its root.
+fn is_in_front(feet: Pixel, tuft: Cowlick) -> Bool {
+  middle = tufts.place(tuft) - vec2(0.0, 23.0)
+  (middle.x - feet.x).abs() < 28.0 and feet.y - 80.0 < middle.y < feet.y
+}
+
+test "the winner doesn't hide the whorl that these days leave where winners like to stand" {
+  (west, east, seed) = each((Keeper.chase, Keeper.doodle, 447), (Keeper.mary, Keeper.doodle, 322))
+  played = matches.play(Sides { west, east }, seed)
+  ending = Ending(played)
+  feet = ending.last_place(ending.outcome.winner)
+  expect not played.dusk().cowlicks.any(tuft => is_in_front(feet, tuft))
+}
