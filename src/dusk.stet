@@ -16,12 +16,17 @@ pub const seated_tick = film.dusk_tick + 7
 // How far from the tuft's root the loser sits, in pixels.
 const elbow_room = 66.0
 
-pub data Ending { outcome: Outcome, tuft: Cowlick }
+pub data Ending {
+  outcome: Outcome,
+  tuft: Cowlick,  // The one that the loser sits beside.
+  all_tufts: List<Cowlick>,
+}
 
 // The tuft is the one nearest the middle of the loser's half. If that half happens to be smooth at
 // dusk, the loser crosses the border to reach it.
 pub fn Ending.new(played: Match) -> Ending {
   claim result.outcome == scoring.judge(played)
+  claim identical(result.all_tufts, played.frames[played.frames.size - 1].cowlicks)
   claim any cowlick in played.frames[played.frames.size - 1].cowlicks {
     identical(cowlick, result.tuft)
   }
@@ -33,7 +38,8 @@ pub fn Ending.new(played: Match) -> Ending {
   }
 
   outcome = scoring.judge(played)
-  Ending { outcome, tuft: cowlicks.nearest(played.dusk().cowlicks, outcome.winner.other()) }
+  all_tufts = played.dusk().cowlicks
+  Ending { outcome, tuft: cowlicks.nearest(all_tufts, outcome.winner.other()), all_tufts }
 }
 
 // The loser sits on the side of the tuft that's toward the middle of its map.

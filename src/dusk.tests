@@ -1,5 +1,6 @@
 import ./keepers { Keeper }
 import ./matches { Sides }
+import ./planet { PatchId, patch_count, planet }
 
 test "the loser ends beside a real tuft, facing it, and the winner ends well away at home" {
   (west, east) =
@@ -30,4 +31,22 @@ test "the winner doesn't hide the whorl that these days leave where winners like
   ending = Ending(played)
   feet = ending.last_place(ending.outcome.winner)
   expect not played.dusk().cowlicks.any(tuft => is_in_front(feet, tuft))
+}
+
+fn whorl_on(id: PatchId) -> Cowlick {
+  Cowlick { kind: :whorl, half: planet.patches[id].half, at: planet.patches[id].at, eyes: [id, id] }
+}
+
+test "wherever four tufts are, the winner hides none, and is at home and away from the loser" (
+  outcome: Outcome,
+  drawn: [PatchId; 3],
+) {
+  for id in 0..patch_count {
+    all_tufts = [drawn[0], drawn[1], drawn[2], id].map(patch => whorl_on(patch))
+    ending = Ending { outcome, tuft: all_tufts[0], all_tufts }
+    feet = ending.last_place(outcome.winner)
+    expect not all_tufts.any(tuft => is_in_front(feet, tuft))
+    expect (feet - stage.center(outcome.winner)).length() < stage.radius
+    expect (feet - ending.last_place(outcome.winner.other())).length() > 110.0
+  }
 }
