@@ -36,4 +36,6 @@
   exit code is 1. A wrong command line, or only one keeper, exits with 2.
 - In the replay, a dotted trail shows the whole of the stroke that's being made. The strip along the
   bottom has a cell for every five minutes, in the color of the keeper who scored them.
+- The winner cheers on their own half, away from the loser, and in front of no tuft. Only five tufts
+  or more could leave no such place.
 - A viewer that can't animate shows the replay's last scene.

@@ -16,6 +16,16 @@ pub const seated_tick = film.dusk_tick + 7
 // How far from the tuft's root the loser sits, in pixels.
 const elbow_room = 66.0
 
+// Where the winner would like to cheer, best first, on the map's side that's away from the loser.
+// They're far enough apart that one tuft can crowd only one of them.
+const cheering_spots = [
+  vec2(0.45, -0.1),
+  vec2(0.8, -0.1),
+  vec2(0.45, 0.4),
+  vec2(0.8, 0.4),
+  vec2(0.45, -0.6),
+]
+
 pub data Ending {
   outcome: Outcome,
   tuft: Cowlick,  // The one that the loser sits beside.
@@ -49,10 +59,19 @@ fn Ending.seat(self) -> Pixel {
   tufts.place(@tuft) + vec2(if @loser_faces_right() { -elbow_room } else { elbow_room }, 2.0)
 }
 
-// Where the keeper of `half` ends up. The winner keeps well clear of the loser.
+// Where the keeper of `half` ends up. The winner keeps well clear of the loser, and out of the way
+// of the tufts unless every spot has one.
 pub fn Ending.last_place(self, half: Half) -> Pixel {
   if half != @outcome.winner { return @seat() }
-  stage.pixel(half, vec2(if @seat().x > stage.center(half).x { -0.45 } else { 0.45 }, -0.1))
+  side = if @seat().x > stage.center(half).x { -1.0 } else { 1.0 }
+  places = cheering_spots.map(spot => stage.pixel(half, vec2(side * spot.x, spot.y)))
+  places.first_where(feet => not @all_tufts.any(tuft => crowds(tuft, feet))) else places[0]
+}
+
+// Whether the tuft would be partly behind a keeper who stood here.
+fn crowds(tuft: Cowlick, feet: Pixel) -> Bool {
+  root = tufts.place(tuft) - feet
+  root.x.abs() < 44.0 and -80.0 < root.y < 46.0
 }
 
 // How much of the last walk is done by `tick`, from 0 to 1.
