@@ -62,43 +62,12 @@ pub fn find(lie: Lie) -> List<Cowlick> {
     invariant every half: Half { is_smooth(found, half) == lies_flat(turns, half) }
     invariant every cowlick in found { is_real(cowlick, turns) }
     invariant accounts_for(found, turns)
-    invariant are_in_order(found)
-    invariant every j, b in found {
-      every i in 0..j {
-        if found[i].kind == :great or b.kind == :great { not would_rather_gather(found[i], b) }
-      }
-    }
+    invariant are_in_order(found) and pairs_are_content(found)
 
     (a, b) = (found[first], found[second])
     at = globe.surface_above(a.at + b.at)
     great = Cowlick { kind: :great, half: a.half, at, eyes: [a.eyes[0], b.eyes[0]] }
-
-    // No whorl that's left is nearer to either, and no pair that gathered earlier wanted them.
-    prove span(great) == globe.degrees_between(a.at, b.at) and span(great) < 36.0
-    prove every other in found {
-      if other.kind == :great {
-        not would_rather_gather(other, a) and not would_rather_gather(other, b)
-      }
-    }
-
-    prove every k, other in found {
-      if other.kind == :whorl and other.half == a.half and k != first {
-        not (gap(other.eyes[0], a.eyes[0]) < span(great))
-      }
-    }
-
-    prove every k, other in found {
-      if other.kind == :whorl and other.half == a.half and k != second {
-        not (gap(other.eyes[0], b.eyes[0]) < span(great))
-      }
-    }
-
-    prove every k, other in found {
-      if k != first and k != second {
-        not would_rather_gather(other, great) and not would_rather_gather(great, other)
-      }
-    }
-
+    proof nearest_are_content(found, first, second, great)
     found[first] = great
     found.remove(second)
   }
@@ -244,6 +213,57 @@ spec fn are_apart(found: [Cowlick]) -> Bool {
 spec fn are_well_matched(found: [Cowlick]) -> Bool {
   every j, b in found {
     every i in 0..j { not would_rather_gather(found[i], b) }
+  }
+}
+
+// The same, leaving out any two whorls that are both still alone.
+spec fn pairs_are_content(found: [Cowlick]) -> Bool {
+  every j, b in found {
+    every i in 0..j {
+      if found[i].kind == :great or b.kind == :great { not would_rather_gather(found[i], b) }
+    }
+  }
+}
+
+// When the nearest two gather, no whorl that's left is nearer to either, and no pair that gathered
+// earlier wanted them.
+proof fn nearest_are_content(found: [Cowlick], first: Int, second: Int, great: Cowlick) {
+  require 0 <= first < second < found.size, are_in_order(found), pairs_are_content(found)
+  require every one in found {
+    if one.kind == :whorl {
+      one.eyes[0] == one.eyes[1] and identical(one.at, planet.patches[one.eyes[0]].at)
+    }
+  }
+
+  require could_gather(found[first], found[second], 36.0)
+  require none_within(found, globe.degrees_between(found[first].at, found[second].at))
+  require great.kind == :great and great.half == found[first].half
+  require great.eyes[0] == found[first].eyes[0] and great.eyes[1] == found[second].eyes[0]
+
+  claim every k, other in found {
+    if k != first and k != second {
+      not would_rather_gather(other, great) and not would_rather_gather(great, other)
+    }
+  }
+
+  (a, b) = (found[first], found[second])
+  prove span(great) == globe.degrees_between(a.at, b.at) and span(great) < 36.0
+  prove every other in found {
+    if other.kind == :great {
+      not would_rather_gather(other, a) and not would_rather_gather(other, b)
+    }
+  }
+
+  prove every k, other in found {
+    if other.kind == :whorl and other.half == a.half and k != first {
+      not (gap(other.eyes[0], a.eyes[0]) < span(great))
+    }
+  }
+
+  prove every k, other in found {
+    if other.kind == :whorl and other.half == a.half and k != second {
+      not (gap(other.eyes[0], b.eyes[0]) < span(great))
+    }
   }
 }
 
