@@ -6,6 +6,12 @@
 - Where does the loser sit if their own half is smooth at dusk? They cross the border, to the
   nearest tuft on the winner's half.
 - Is a "match" one day, or both days of a pairing? It's taken to be one day.
+- Can there be two great cowlicks at once? The spec speaks of just one, but any two close whorls
+  count as one, so the replay may briefly read "2 great cowlicks − 2 partings = 2". The alternative
+  is to gather only the nearest pair on the planet.
+- Should the first stroke's whim be independent of the morning? Both come from the same random
+  numbers, so Doodle in the west always opens with a curl around the cowlick. Separating them would
+  change every seed's tournament.
 
 ## Rules that must always hold
 1. The planet always totals two, counting a whorl as +1, a parting as -1 and the great cowlick as
@@ -32,8 +38,8 @@
 - The standings go by smooth time, then by wins, and then in the order of README.md's table.
 - A pass is all of the cowlick going from one half to the other. Of equally close matches, the one
   with the most passes is replayed, and of those the first that was played.
-- The replay replaces any file of its name. If it can't be saved, no standings are printed and the
-  exit code is 1. A wrong command line, or only one keeper, exits with 2.
+- The replay replaces any file of its name. If it can't be saved, as to a named pipe, no standings
+  are printed and the exit code is 1. A wrong command line, or only one keeper, exits with 2.
 - In the replay, a dotted trail shows the whole of the stroke that's being made. The strip along the
   bottom has a cell for every five minutes, in the color of the keeper who scored them.
 - The winner cheers on their own half, away from the loser, and in front of no tuft. Only five tufts
