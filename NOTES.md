@@ -1,17 +1,11 @@
 # Notes
 
 ## Open questions about the spec
-- Who loses a match that's level on time? The replay needs a loser, so there are no draws. The
-  keeper whose half was smooth last wins.
-- Where does the loser sit if their own half is smooth at dusk? They cross the border, to the
-  nearest tuft on the winner's half.
-- Is a "match" one day, or both days of a pairing? It's taken to be one day.
-- Can there be two great cowlicks at once? The spec speaks of just one, but any two close whorls
-  count as one, so the replay may briefly read "2 great cowlicks − 2 partings = 2". The alternative
-  is to gather only the nearest pair on the planet.
-- Should the first stroke's whim be independent of the morning? Both come from the same random
-  numbers, so Doodle in the west always opens with a curl around the cowlick. Separating them would
-  change every seed's tournament.
+- Which mistake is first, when a guest has no `always` and also a faulty rule? The keeper's line is
+  earlier, so that's the one reported. But if the words of one of their rules can't be read, as in
+  `alwys:`, that line is reported, since it may be the `always` that they meant.
+- Should `--out` refuse to name the guests' file? The replay replaces any file of its name, and
+  that's still so for this one.
 
 ## Rules that must always hold
 1. The planet always totals two, counting a whorl as +1, a parting as -1 and the great cowlick as
@@ -24,18 +18,27 @@
 6. The replay is of the closest match. It shows the strokes that were really made, and ends at dusk
    with the loser sitting beside a real tuft.
 7. The same command always gives the same tournament.
+8. A guest makes exactly the strokes that their rules call for, and never steps off their own half.
+9. Guests play on equal terms. One whose only rule is `always: like sage` scores just what Sage
+   would, and entering a guest changes no other match.
 
 ## Other rules
+- A match is one day. If it's level on time, the keeper whose half was smooth last wins.
+- A loser whose own half is smooth at dusk crosses the border, to the nearest tuft.
+- The first stroke's whim comes from the same random numbers as the morning, so Doodle in the west
+  always opens with a curl around the cowlick.
 - The great cowlick starts alone in the west, and the west makes the first stroke.
 - A comb near the border reaches over it, though its keeper doesn't.
 - Hair settles as the day goes on: it leans toward its neighbors, loosens, and creeps back toward a
   single great cowlick. So cowlicks also move where no comb is.
 - Two whorls are the great cowlick if they're within 36 degrees and on the same half. Where there's
-  a choice, the nearest two gather first. Of pairs that are equally near, any may.
+  a choice, the nearest two gather first. Of pairs that are equally near, any may. Two great
+  cowlicks may show at once.
 - A whorl and a parting on one half add up to nothing, but that half still isn't smooth.
 - Echo and Mary answer a stroke at the same place on their own half, and with the same touch. When
   they open a match, Echo combs north through the middle, and Mary south.
-- The standings go by smooth time, then by wins, and then in the order of README.md's table.
+- The standings go by smooth time, then by wins, and then in the order of README.md's table, with
+  guests after it in their file's order. Pairings are played in that order too.
 - A pass is all of the cowlick going from one half to the other. Of equally close matches, the one
   with the most passes is replayed, and of those the first that was played.
 - The replay replaces any file of its name. If it can't be saved, as to a named pipe, no standings
@@ -45,3 +48,11 @@
 - The winner cheers on their own half, away from the loser, and in front of no tuft. Only five tufts
   or more could leave no such place.
 - A viewer that can't animate shows the replay's last scene.
+- A guest's color depends on their opponent. Their name and habit are squeezed to fit the scoreboard.
+- In a guests' file, only names may be in any case. Tabs count as spaces, a comment may be indented,
+  and a rule may repeat a word or have words that are never true together.
+- A habit's characters are Unicode code points, and the spaces inside it are kept. U+FFFE and U+FFFF
+  are refused along with the control characters, since no SVG can hold them.
+- A rule that follows `always` is reported at its own line, and so is one before the first keeper.
+- A guests' file that isn't UTF-8 is unreadable, and exits with 1. The file is checked before the
+  names on the command line are.
