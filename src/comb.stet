@@ -13,6 +13,9 @@ const presses_per_leg = 3
 // How near the rim of their map a keeper may stand.
 pub const footing = 0.97
 
+// Steps that are pulled in to one place on the rim can be this far apart, from rounding alone.
+const rounding = 1e-12
+
 // `reach` is in degrees. `grip` is how much of a hair's old lie is combed out by one press.
 pub table Touch | reach: F64 | grip: F64 {
   firm          | 28.0       | 0.3
@@ -42,7 +45,9 @@ pub fn Stroke.along(touch: Touch, route: fn(F64) -> Spot) -> Stroke {
   for i in 1..=legs_per_stroke {
     invariant every step in path { step.length() < 1.0 }
 
-    path[i] = within_reach(route(F64(i) / F64(legs_per_stroke)))
+    // A leg has to go exactly nowhere, or the comb would turn the hair whichever way it rounded.
+    next = within_reach(route(F64(i) / F64(legs_per_stroke)))
+    path[i] = if (next - path[i - 1]).length() < rounding { path[i - 1] } else { next }
   }
 
   Stroke { path, touch }

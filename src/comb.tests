@@ -93,3 +93,24 @@ test "each leg turns only the hair beside that leg, and near the border it reach
 
   expect halves_touched.size == 2
 }
+
+test "a leg that goes nowhere turns no hair, even if it was only the rim that stopped it" {
+  (from, to) = each(
+    (vec2(0.3, -0.7), vec2(0.3, -0.7)),
+    (vec2(0.7, 0.7), vec2(1.0, 1.0)),
+    (vec2(-1.0, 0.6), vec2(-0.85, 0.51)),
+    (vec2(0.6, -0.8), vec2(0.75, -1.0)),
+  )
+
+  var combed = great_cowlick_in_the_west(), left_alone = great_cowlick_in_the_west()
+  make(Stroke.straight(:firm, from, to), edit combed, :west)
+  for _ in 0..legs_per_stroke { left_alone.settle() }
+  expect combed == left_alone
+}
+
+test "the shortest of legs along the rim still turns the hair" {
+  var combed = great_cowlick_in_the_west(), left_alone = great_cowlick_in_the_west()
+  Stroke.straight(:firm, vec2(1.0, 0.99), vec2(0.99, 0.98)).pull(edit combed, :west, 0)
+  left_alone.settle()
+  expect combed != left_alone
+}
