@@ -4,35 +4,35 @@ import ./keepers { Keeper }
 import ./stage { paper }
 
 pub table color(keeper: Keeper) -> Str {
-  :esther => "#ffc933"
-  :chase  => "#ff6b5e"
-  :echo   => "#52c7ff"
-  :wisp   => "#e3d5ff"
-  :mary   => "#ff8ad8"
-  :doodle => "#9be564"
-  :sage   => "#3ee0c0"
+  :resident(:esther) => "#ffc933"
+  :resident(:chase)  => "#ff6b5e"
+  :resident(:echo)   => "#52c7ff"
+  :resident(:wisp)   => "#e3d5ff"
+  :resident(:mary)   => "#ff8ad8"
+  :resident(:doodle) => "#9be564"
+  :resident(:sage)   => "#3ee0c0"
 }
 
 // Drawn around the top of the head.
 table hat(keeper: Keeper) -> Str {
-  :esther => "M0 0V-20M-12-20H8V-27L21-17L8-8V-14H-12Z"       // A weathervane.
-  :chase  => "M-14 7Q-13-9 1-8Q12-7 13 2L27 5V8Z"             // A racing cap.
-  :echo   => "M-11 4L-16-20Q-4-18-3 0ZM3 0Q4-18 16-20L11 4Z"  // Big ears.
-  :wisp   => "M0 1Q-8-18 12-30Q16-10 0 1Z"                    // A feather.
-  :mary   => "M0-2L-17-14V6ZM0-2L17-14V6Z"                    // A bow.
-  :doodle => "M-18 6Q-22-8-2-9L0-15L3-9Q20-6 15 3Z"           // A beret.
-  :sage   => "M-20 7L-11 2L-2-32L11 2L20 7Z"                  // A pointed hat.
+  :resident(:esther) => "M0 0V-20M-12-20H8V-27L21-17L8-8V-14H-12Z"       // A weathervane.
+  :resident(:chase)  => "M-14 7Q-13-9 1-8Q12-7 13 2L27 5V8Z"             // A racing cap.
+  :resident(:echo)   => "M-11 4L-16-20Q-4-18-3 0ZM3 0Q4-18 16-20L11 4Z"  // Big ears.
+  :resident(:wisp)   => "M0 1Q-8-18 12-30Q16-10 0 1Z"                    // A feather.
+  :resident(:mary)   => "M0-2L-17-14V6ZM0-2L17-14V6Z"                    // A bow.
+  :resident(:doodle) => "M-18 6Q-22-8-2-9L0-15L3-9Q20-6 15 3Z"           // A beret.
+  :resident(:sage)   => "M-20 7L-11 2L-2-32L11 2L20 7Z"                  // A pointed hat.
 }
 
 // A small gesture that a keeper repeats all day: a transform, its values, and its length in ticks.
 table fidget(keeper: Keeper) -> (Str, Str, Int) {
-  :esther => ("rotate", "3;10;3", 4)                // Leans into her work.
-  :chase  => ("translate", "0 0;0 -7;0 0", 1)       // Jogs on the spot.
-  :echo   => ("rotate", "0;-7;0;-3;0;0", 4)         // Nods, and nods again more faintly.
-  :wisp   => ("translate", "0 -3;0 -12;0 -3", 8)    // Floats.
-  :mary   => ("scale", "1 1;1 1;-1 1;-1 1;1 1", 8)  // Keeps turning her back.
-  :doodle => ("rotate", "-12;12;-12", 4)            // Sways.
-  :sage   => ("scale", "1 1;1 0.93;1 1", 8)         // Breathes deeply.
+  :resident(:esther) => ("rotate", "3;10;3", 4)                // Leans into her work.
+  :resident(:chase)  => ("translate", "0 0;0 -7;0 0", 1)       // Jogs on the spot.
+  :resident(:echo)   => ("rotate", "0;-7;0;-3;0;0", 4)         // Nods, and nods again more faintly.
+  :resident(:wisp)   => ("translate", "0 -3;0 -12;0 -3", 8)    // Floats.
+  :resident(:mary)   => ("scale", "1 1;1 1;-1 1;-1 1;1 1", 8)  // Keeps turning her back.
+  :resident(:doodle) => ("rotate", "-12;12;-12", 4)            // Sways.
+  :resident(:sage)   => ("scale", "1 1;1 0.93;1 1", 8)         // Breathes deeply.
 }
 
 pub fn standing(keeper: Keeper) -> Text {

@@ -3,6 +3,7 @@ import random
 import vectors { vec3 }
 import ./coat { Coat }
 import ./globe { at_latitude, degrees_between }
+import ./lineups { versus }
 import ./matches
 
 fn has_near(found: [Cowlick], kind: Kind, at: Point) -> Bool {
@@ -61,7 +62,7 @@ fn half_turned(lie: Lie) -> Lie {
 
 test "a stray whorl doesn't take an eye from the great cowlick, on either half" {
   // Here two whorls are 8 degrees apart, and a third is nearly 36 degrees from one of them.
-  lie = matches.play(matches.Sides { west: :esther, east: :echo }, 130).frames[34].lie
+  lie = matches.play(versus(:esther, :echo), 130).frames[34].lie
   found = find(if each(false, true) { half_turned(lie) } else { lie })
   [great] = found.filter(cowlick => cowlick.kind == :great) else panic("there should be one")
   expect degrees_between(planet.patches[great.eyes[0]].at, planet.patches[great.eyes[1]].at) < 9.0

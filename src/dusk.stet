@@ -96,7 +96,7 @@ pub fn Ending.nightfall(self) -> Text {
 // The title, which gives way to the result.
 pub fn Ending.caption(self) -> Text {
   middle = stage.width / 2
-  loser = @outcome.sides.on(@outcome.winner.other()).title
+  loser = @outcome.sides.on(@outcome.winner.other()).title()
   film.slides(tick => {
     if tick < film.dusk_tick {
       "<g fill='{ink}'>{words(middle, 66, 38, "The Cowlick That Stayed")}</g>"

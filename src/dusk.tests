@@ -1,11 +1,14 @@
-import ./keepers { Keeper }
-import ./matches { Sides }
+import ./keepers { Resident }
+import ./lineups { versus }
 import ./planet { PatchId, patch_count, planet }
 
 test "the loser ends beside a real tuft, facing it, and the winner ends well away at home" {
-  (west, east) =
-    each((Keeper.chase, Keeper.echo), (Keeper.wisp, Keeper.esther), (Keeper.esther, Keeper.mary))
-  played = matches.play(Sides { west, east }, 1)
+  (west, east) = each(
+    (Resident.chase, Resident.echo),
+    (Resident.wisp, Resident.esther),
+    (Resident.esther, Resident.mary),
+  )
+  played = matches.play(versus(west, east), 1)
   ending = Ending(played)
   (winner, loser) = (ending.outcome.winner, ending.outcome.winner.other())
 
@@ -26,8 +29,9 @@ fn is_in_front(feet: Pixel, tuft: Cowlick) -> Bool {
 }
 
 test "the winner doesn't hide the whorl that these days leave where winners like to stand" {
-  (west, east, seed) = each((Keeper.chase, Keeper.doodle, 447), (Keeper.mary, Keeper.doodle, 322))
-  played = matches.play(Sides { west, east }, seed)
+  (west, east, seed) =
+    each((Resident.chase, Resident.doodle, 447), (Resident.mary, Resident.doodle, 322))
+  played = matches.play(versus(west, east), seed)
   ending = Ending(played)
   feet = ending.last_place(ending.outcome.winner)
   expect not played.dusk().cowlicks.any(tuft => is_in_front(feet, tuft))

@@ -1,8 +1,8 @@
-import ./matches { Sides }
+import ./lineups { versus }
 import ./viewer { glide_values }
 
 test "each keeper is at every step of their own strokes on time, and has the only comb" {
-  played = matches.play(Sides { west: :doodle, east: :chase }, 5)
+  played = matches.play(versus(:doodle, :chase), 5)
   for turn, stroke in played.strokes {
     half: Half = if turn % 2 == 0 { :west } else { :east }
     for step, spot in stroke.path {
@@ -16,7 +16,7 @@ test "each keeper is at every step of their own strokes on time, and has the onl
 }
 
 test "nobody combs before dawn or after dusk" {
-  played = matches.play(Sides { west: :wisp, east: :echo }, 5)
+  played = matches.play(versus(:wisp, :echo), 5)
   for tick in [0, film.dawn_tick - 1, film.dusk_tick, film.last_tick] {
     expect trail(played, tick) == ""
     expect Half.all.all(half => comb_at(played, half, tick) == "")
@@ -29,7 +29,7 @@ fn pixels_of(played: Match, turn: Int) -> List<Text> {
 }
 
 test "the trail is the stroke that's being made, for as long as it takes" {
-  played = matches.play(Sides { west: :doodle, east: :chase }, 5)
+  played = matches.play(versus(:doodle, :chase), 5)
   for leg in 0..matches.legs_per_day {
     points = pixels_of(played, leg / 4).join(" ")
     expect trail(played, film.dawn_tick + leg).starts_with("<polyline points='{points}' ")
@@ -37,7 +37,7 @@ test "the trail is the stroke that's being made, for as long as it takes" {
 }
 
 test "the drawn keepers go along every one of their real strokes" {
-  played = matches.play(Sides { west: :doodle, east: :chase }, 5)
+  played = matches.play(versus(:doodle, :chase), 5)
   for half in Half.all {
     places = glide_values(keeper(played, Ending(played), half))
     for turn in Int(half)..strokes_per_day by 2 {
@@ -48,12 +48,12 @@ test "the drawn keepers go along every one of their real strokes" {
 }
 
 test "a comb is its keeper's, is as wide as their touch, and faces the way that it's going" {
-  played = matches.play(Sides { west: :doodle, east: :wisp }, 5)
+  played = matches.play(versus(:doodle, :wisp), 5)
   for leg in 0..matches.legs_per_day {
     (half, comb) = if leg / 4 % 2 == 0 {
-      (Half.west, costumes.comb(:doodle, 108))
+      (Half.west, costumes.comb(:resident(:doodle), 108))
     } else {
-      (Half.east, costumes.comb(:wisp, 24))
+      (Half.east, costumes.comb(:resident(:wisp), 24))
     }
 
     path = played.strokes[leg / 4].path

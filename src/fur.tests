@@ -1,4 +1,5 @@
 import ./globe { Half }
+import ./lineups { versus }
 import ./viewer { glide_values }
 
 expect unwind([170, -170, -10, 100, -100]) == [170, 190, 350, 460, 620]
@@ -16,7 +17,7 @@ test "a dash's color doesn't depend on how often it has spun" (bearing: i16) {
 }
 
 test "at every tick, each dash stands on its hair's root and lies as that hair did" {
-  played = matches.play(matches.Sides { west: :doodle, east: :chase }, 5)
+  played = matches.play(versus(:doodle, :chase), 5)
   dashes = draw(played).lines().filter(line => line.starts_with("<g transform="))
   expect dashes.size == planet.roots.size
   for id, root in planet.roots {

@@ -7,15 +7,25 @@ import ./comb { Stroke }
 import ./cowlicks { Cowlick }
 import ./globe { Half, Spot }
 
-pub table Keeper | title: Str | habit: Str {
-  esther         | "Esther"   | "always brushes east"
-  chase          | "Chase"    | "chases the nearest tuft"
-  echo           | "Echo"     | "copies the last stroke"
-  wisp           | "Wisp"     | "barely touches a hair"
-  mary           | "Mary"     | "combs the last stroke backward"
-  doodle         | "Doodle"   | "draws curls wherever she likes"
-  sage           | "Sage"     | "thinks of three strokes, and makes the best"
+// The seven who live on the planet.
+pub table Resident | title: Str | habit: Str {
+  esther           | "Esther"   | "always brushes east"
+  chase            | "Chase"    | "chases the nearest tuft"
+  echo             | "Echo"     | "copies the last stroke"
+  wisp             | "Wisp"     | "barely touches a hair"
+  mary             | "Mary"     | "combs the last stroke backward"
+  doodle           | "Doodle"   | "draws curls wherever she likes"
+  sage             | "Sage"     | "thinks of three strokes, and makes the best"
 }
+
+pub type Keeper = | resident(Resident)
+
+pub table Keeper.title(self) -> Str { :resident(resident) => resident.title }
+
+pub table Keeper.habit(self) -> Str { :resident(resident) => resident.habit }
+
+// Where order settles a tie, the lower number comes first.
+pub table Keeper.seniority(self) -> Int { :resident(resident) => Int(resident) }
 
 // What a keeper knows when their turn comes.
 pub data View {
@@ -25,8 +35,14 @@ pub data View {
   last_stroke: Stroke?,  // The other keeper's, on the other keeper's map.
 }
 
-// `whim` keeps the keepers from falling into a rut, and making the same two strokes all day.
 pub fn Keeper.choose(self, view: View, edit whim: Rng) -> Stroke {
+  match self {
+    :resident(resident) => resident.choose(view, edit whim)
+  }
+}
+
+// `whim` keeps the keepers from falling into a rut, and making the same two strokes all day.
+pub fn Resident.choose(self, view: View, edit whim: Rng) -> Stroke {
   match self {
     :esther => brush_east(edit whim)
     :chase => run_at(nearest_tuft(view), edit whim)

@@ -13,7 +13,7 @@ fn view_of(half: Half, tufts: [Spot], last_stroke: Stroke? = none) -> View {
   View { half, coat, cowlicks: whorls, last_stroke }
 }
 
-fn choice(keeper: Keeper, view: View, seed: Int = 0) -> Stroke {
+fn choice(keeper: Resident, view: View, seed: Int = 0) -> Stroke {
   var whim = random.new(seed)
   keeper.choose(view, edit whim)
 }
@@ -83,7 +83,7 @@ test "Sage prefers a stroke with the grain to one that raises a tuft" {
 }
 
 test "every keeper has a stroke that moves, wherever the tuft is" (
-  keeper: Keeper,
+  keeper: Resident,
   half: Half,
   x: Tenths,
   y: Tenths,
@@ -95,7 +95,7 @@ test "every keeper has a stroke that moves, wherever the tuft is" (
 }
 
 test "when they open a match, Echo combs north through the middle, and Mary south" {
-  (keeper, northward) = each((Keeper.echo, 1.0), (Keeper.mary, -1.0))
+  (keeper, northward) = each((Resident.echo, 1.0), (Resident.mary, -1.0))
   stroke = choice(keeper, view_of(:west, [vec2(0.3, 0.3)]))
   expect stroke.touch == :firm and stroke.path[2] == vec2(0.0, 0.0)
   for leg in 0..comb.legs_per_stroke {

@@ -1,6 +1,6 @@
 import cli
 import io
-import ./keepers { Keeper }
+import ./keepers { Keeper, Resident }
 import ./matches
 import ./replay
 import ./report
@@ -10,9 +10,9 @@ import ./tournament
 // Keepers comb their halves of a hairy planet. Plays every pairing, prints the standings, and
 // saves the closest match as an animated SVG.
 data Options {
-  seed: Int = 1,          // sets the morning's cowlick and the keepers' whims
-  out: cli.File?,         // where to save the replay (default: cowlick.svg)
-  keepers: List<Keeper>,  // who enters (default: everyone)
+  seed: Int = 1,            // sets the morning's cowlick and the keepers' whims
+  out: cli.File?,           // where to save the replay (default: cowlick.svg)
+  keepers: List<Resident>,  // who enters (default: everyone)
 }
   where keepers.is_empty() or keepers.any(keeper => keeper != keepers[0]),
     "name at least two different keepers"
@@ -39,7 +39,8 @@ fn main() -> u8 {
   }
 
   options = cli.read<Options>("cowlick") catch e { return cli.report(e) }
-  entrants = Keeper.all.filter(keeper => options.keepers.is_empty() or options.keepers.has(keeper))
+  named = Resident.all.filter(keeper => options.keepers.is_empty() or options.keepers.has(keeper))
+  entrants = named.map(resident => Keeper.resident(resident))
   outcomes = tournament.play_all(entrants, options.seed)
 
   // A match is settled by its sides and the seed, so playing it again gives the same strokes.

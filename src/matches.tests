@@ -1,3 +1,5 @@
+import ./lineups { versus }
+
 test "the day is twelve hours long" { expect legs_per_day * minutes_per_leg == 12 * 60 }
 
 test "dawn finds the great cowlick alone in the west" (seed: Int) {
@@ -5,24 +7,24 @@ test "dawn finds the great cowlick alone in the west" (seed: Int) {
 }
 
 test "dawn finds it alone even where these seeds first put it, on hairs that would tangle it" {
-  dawn = play(Sides { west: :echo, east: :wisp }, each(2137, 2346, 13130)).frames[0]
+  dawn = play(versus(:echo, :wisp), each(2137, 2346, 13130)).frames[0]
   expect dawn.cowlicks.map(found => (found.kind, found.half)) == [(:great, :west)]
 }
 
 test "the keepers take turns, west first" {
-  played = play(Sides { west: :wisp, east: :esther }, 1)
+  played = play(versus(:wisp, :esther), 1)
   for turn, stroke in played.strokes {
     expect stroke.touch == if turn % 2 == 0 { :light } else { :firm }
   }
 }
 
 test "Echo's every stroke is the one before it" {
-  played = play(Sides { west: :chase, east: :echo }, 1)
+  played = play(versus(:chase, :echo), 1)
   for turn in 1..strokes_per_day by 2 { expect played.strokes[turn] == played.strokes[turn - 1] }
 }
 
 test "the recorded strokes alone lead to every recorded frame" {
-  played = play(Sides { west: :esther, east: :chase }, 2)
+  played = play(versus(:esther, :chase), 2)
   var coat = dawn_coat(2), half = Half.west, frames: List<Frame> = [Frame(coat)]
   for stroke in played.strokes {
     for leg in 0..legs_per_stroke {
@@ -37,7 +39,7 @@ test "the recorded strokes alone lead to every recorded frame" {
 }
 
 test "in a day's play, the cowlick changes halves, splits and gathers itself up again" {
-  frames = play(Sides { west: :chase, east: :echo }, 1).frames
+  frames = play(versus(:chase, :echo), 1).frames
   expect Half.all.all(half => frames.any(frame => frame.is_smooth(half)))
   expect frames.any(frame => frame.cowlicks.any(found => found.kind == :parting))
 
@@ -46,12 +48,12 @@ test "in a day's play, the cowlick changes halves, splits and gathers itself up 
 }
 
 test "the morning's hair changes with the seed, and not with who plays" {
-  dawn = play(Sides { west: :chase, east: :echo }, 1).frames[0]
-  expect play(Sides { west: :wisp, east: :chase }, 1).frames[0] == dawn
-  expect play(Sides { west: :chase, east: :echo }, 2).frames[0] != dawn
+  dawn = play(versus(:chase, :echo), 1).frames[0]
+  expect play(versus(:wisp, :chase), 1).frames[0] == dawn
+  expect play(versus(:chase, :echo), 2).frames[0] != dawn
 }
 
 test "a keeper has a new whim on every turn" {
-  strokes = play(Sides { west: :doodle, east: :esther }, 1).strokes
+  strokes = play(versus(:doodle, :esther), 1).strokes
   expect strokes.all(stroke => strokes.count(other => other == stroke) == 1)
 }

@@ -25,7 +25,7 @@ pub fn draw(played: Match) -> Text {
   """
     <svg xmlns='http://www.w3.org/2000/svg' viewBox='0 0 {width} {height}' style='background:{ink}'
       font-family='Trebuchet MS, Verdana, sans-serif' font-weight='bold' text-anchor='middle'>
-    <title>The Cowlick That Stayed: {played.sides.west.title} and {played.sides.east.title}</title>
+    <title>The Cowlick That Stayed: {played.sides.west.title()} and {played.sides.east.title()}</title>
     <defs><clipPath id='frame'><rect width='{width}' height='{height}'/></clipPath>
     {tufts.definitions()}</defs>
     <g clip-path='url(#frame)'>

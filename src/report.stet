@@ -8,7 +8,7 @@ import ./tournament { Standing }
 pub fn tournament_report(outcomes: [Outcome]) -> Text {
   rows = tournament.standings(outcomes)
   closest = tournament.closest(outcomes)
-  (west, east) = (closest.sides.west.title, closest.sides.east.title)
+  (west, east) = (closest.sides.west.title(), closest.sides.east.title())
   """
     Minutes smooth, west-east. A star marks the winner.
     {results_grid(rows.map(row => row.keeper), outcomes)}
@@ -23,9 +23,9 @@ pub fn tournament_report(outcomes: [Outcome]) -> Text {
 // Each keeper has a row for their matches in the west, and a column for those in the east.
 fn results_grid(keepers: [Keeper], outcomes: [Outcome]) -> Text {
   var rows: List<List<Text>> = [["West \\ East"]]
-  for keeper in keepers { rows[0].push(keeper.title) }
+  for keeper in keepers { rows[0].push(keeper.title()) }
   for west in keepers {
-    var row: List<Text> = [west.title]
+    var row: List<Text> = [west.title()]
     for east in keepers {
       played = outcomes.first_where(outcome => outcome.sides == Sides { west, east })
       row.push(if played is some(outcome) { score_line(outcome) } else { "-" })
@@ -47,7 +47,7 @@ fn score_line(outcome: Outcome) -> Text {
 fn standings_table(standings: [Standing]) -> Text {
   var rows: List<List<Text>> = [["", "Keeper", "Smooth", "Won", "Lost", "Habit"]]
   for place, row in standings {
-    (name, habit) = (row.keeper.title, row.keeper.habit)
+    (name, habit) = (row.keeper.title(), row.keeper.habit())
     rows.push(["{place + 1}", name, hours(row.minutes), "{row.wins}", "{row.losses}", habit])
   }
 
@@ -55,7 +55,7 @@ fn standings_table(standings: [Standing]) -> Text {
 }
 
 pub fn verdict(outcome: Outcome) -> Text {
-  winner = outcome.sides.on(outcome.winner).title
+  winner = outcome.sides.on(outcome.winner).title()
   how = if outcome.margin() == 0 {
     "They tied on {hours(outcome.west)}, and {winner} won for being smooth last"
   } else {

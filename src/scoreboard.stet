@@ -58,10 +58,10 @@ fn score(played: Match, half: Half) -> Text {
   x = if half == :west { middle - 350 } else { middle + 350 }
   so_far = film.slides(tick => {
     minutes = scoring.minutes_after(played, film.frame_at(tick), half)
-    words(x, horizon + 42, 28, "{keeper.title} · {scoring.hours(minutes)} smooth")
+    words(x, horizon + 42, 28, "{keeper.title()} · {scoring.hours(minutes)} smooth")
   })
 
-  "<g fill='{costumes.color(keeper)}'>\n{so_far}{words(x, horizon + 70, 17, keeper.habit)}</g>\n"
+  "<g fill='{costumes.color(keeper)}'>\n{so_far}{words(x, horizon + 70, 17, keeper.habit())}</g>\n"
 }
 
 // Each leg is painted in the color of the keeper who scored it, and uncovered as it's played.

@@ -1,3 +1,5 @@
+import ./lineups { versus }
+
 test winner_of {
   10, 5, :east => :west
   5, 10, :west => :east
@@ -12,7 +14,7 @@ test hours {
 }
 
 test "a match is judged as an umpire with a stopwatch would judge it" {
-  sides = each(Sides { west: :chase, east: :echo }, Sides { west: :wisp, east: :esther })
+  sides = each(versus(:chase, :echo), versus(:wisp, :esther))
   played = matches.play(sides, 3)
   var watches = [0, 0], passes = 0, holder = Half.west
   for leg in 1..=legs_per_day {
@@ -33,10 +35,8 @@ test "a match is judged as an umpire with a stopwatch would judge it" {
 }
 
 test "a tie goes to the half that was smooth last, which needn't be the one that was smooth first" {
-  (sides, seed, winner) = each(
-    (Sides { west: :mary, east: :wisp }, 5, Half.west),
-    (Sides { west: :echo, east: :esther }, 4, Half.east),
-  )
+  (sides, seed, winner) =
+    each((versus(:mary, :wisp), 5, Half.west), (versus(:echo, :esther), 4, Half.east))
 
   played = matches.play(sides, seed)
   outcome = judge(played)

@@ -88,20 +88,19 @@ pub fn standings(outcomes: [Outcome]) -> List<Standing> {
     every i in 0..j { ranks_above(result[i], result[j]) }
   }
 
-  var rows = Keeper.all.map(keeper => standing_of(keeper, outcomes))
-  rows.retain(row => row.wins + row.losses > 0)
-
-  // The rows are in the table's order here, and the sort keeps that among equals.
-  prove every j in 0..rows.size {
-    every i in 0..j { Int(rows[i].keeper) < Int(rows[j].keeper) }
-  }
-
-  prove every keeper: Keeper {
-    rows.any(row => row.keeper == keeper) == has_played(keeper, outcomes)
-  }
-
-  rows.sort_by(row => (-row.minutes, -row.wins))
+  var rows = players(outcomes).map(keeper => standing_of(keeper, outcomes))
+  rows.sort_by(row => (-row.minutes, -row.wins, row.keeper.seniority()))
   rows
+}
+
+fn players(outcomes: [Outcome]) -> List<Keeper> {
+  var found = List<Keeper>()
+  for outcome in outcomes {
+    found.push_unique(outcome.sides.west)
+    found.push_unique(outcome.sides.east)
+  }
+
+  found
 }
 
 spec fn has_played(keeper: Keeper, outcomes: [Outcome]) -> Bool {
@@ -122,11 +121,11 @@ spec fn adds_up(row: Standing, outcomes: [Outcome]) -> Bool {
     })
 }
 
-// Keepers who are level on time and on wins go in the order of their table.
+// Keepers who are level on time and on wins go by seniority.
 spec fn ranks_above(a: Standing, b: Standing) -> Bool {
   if a.minutes != b.minutes { return a.minutes > b.minutes }
   if a.wins != b.wins { return a.wins > b.wins }
-  Int(a.keeper) < Int(b.keeper)
+  a.keeper.seniority() <= b.keeper.seniority()
 }
 
 fn standing_of(keeper: Keeper, outcomes: [Outcome]) -> Standing {

@@ -1,20 +1,27 @@
+import ./keepers { Resident }
+import ./lineups { versus }
+
 test "each pairing is listed once from each side" {
-  names = fixtures([:wisp, :echo, :wisp, :chase]).map(sides => "{sides.west}-{sides.east}")
+  entrants = [Resident.wisp, :echo, :wisp, :chase].map(resident => Keeper.resident(resident))
+  names = fixtures(entrants).map(sides => "{sides.west.title()}-{sides.east.title()}".lower_ascii())
   expect names.join(" ") == "wisp-echo echo-wisp wisp-chase chase-wisp echo-chase chase-echo"
 }
 
 test "a pairing's two matches are those that are played alone, with the same seed" {
-  expect play_all([:chase, :echo], 4) == [
-    scoring.judge(matches.play(Sides { west: :chase, east: :echo }, 4)),
-    scoring.judge(matches.play(Sides { west: :echo, east: :chase }, 4)),
+  expect play_all([:resident(:chase), :resident(:echo)], 4) == [
+    scoring.judge(matches.play(versus(:chase, :echo), 4)),
+    scoring.judge(matches.play(versus(:echo, :chase), 4)),
   ]
 }
 
 fn place_in_readme(keeper: Keeper) -> Int {
-  [Keeper.esther, :chase, :echo, :wisp, :mary, :doodle, :sage].find(keeper) else panic("not listed")
+  listed = [Resident.esther, :chase, :echo, :wisp, :mary, :doodle, :sage]
+  match keeper {
+    :resident(resident) => listed.find(resident) else panic("not listed")
+  }
 }
 
-expect Keeper.all.all(keeper => place_in_readme(keeper) == Int(keeper))
+expect Resident.all.all(resident => place_in_readme(:resident(resident)) == Int(resident))
 
 test "the standings agree with a tally kept match by match" (any_outcomes: List<Outcome>) {
   outcomes = any_outcomes.filter(outcome => outcome.sides.west != outcome.sides.east)

@@ -1,3 +1,4 @@
+import ./lineups { versus }
 import ./viewer { slide_at }
 
 fn on_equator(kind: Kind, longitude: F64) -> Cowlick {
@@ -22,7 +23,7 @@ test "a tuft is drawn on its own half's map" {
 }
 
 test "the tufts are each frame's cowlicks, in their own kinds and places, and no others" {
-  played = matches.play(matches.Sides { west: :doodle, east: :chase }, 5)
+  played = matches.play(versus(:doodle, :chase), 5)
   svg = draw(played)
   for tick in 0..=film.last_tick {
     frame = played.frames[(tick - film.dawn_tick).clamp(0, matches.legs_per_day)]
