@@ -11,6 +11,7 @@ pub table color(keeper: Keeper) -> Str {
   :resident(:mary)   => "#ff8ad8"
   :resident(:doodle) => "#9be564"
   :resident(:sage)   => "#3ee0c0"
+  :guest(_)          => "#ff8a1f"
 }
 
 // Drawn around the top of the head.
@@ -22,6 +23,7 @@ table hat(keeper: Keeper) -> Str {
   :resident(:mary)   => "M0-2L-17-14V6ZM0-2L17-14V6Z"                    // A bow.
   :resident(:doodle) => "M-18 6Q-22-8-2-9L0-15L3-9Q20-6 15 3Z"           // A beret.
   :resident(:sage)   => "M-20 7L-11 2L-2-32L11 2L20 7Z"                  // A pointed hat.
+  :guest(_)          => "M-20 6V0H-11L-13-26H13L11 0H20V6Z"              // A top hat.
 }
 
 // A small gesture that a keeper repeats all day: a transform, its values, and its length in ticks.
@@ -33,6 +35,7 @@ table fidget(keeper: Keeper) -> (Str, Str, Int) {
   :resident(:mary)   => ("scale", "1 1;1 1;-1 1;-1 1;1 1", 8)  // Keeps turning her back.
   :resident(:doodle) => ("rotate", "-12;12;-12", 4)            // Sways.
   :resident(:sage)   => ("scale", "1 1;1 0.93;1 1", 8)         // Breathes deeply.
+  :guest(_)          => ("rotate", "0;0;22;0;0", 8)            // Bows to the hosts.
 }
 
 pub fn standing(keeper: Keeper) -> Text {

@@ -6,6 +6,7 @@ import ./coat { Coat }
 import ./comb { Stroke }
 import ./cowlicks { Cowlick }
 import ./globe { Half, Spot }
+import ./guests { Guest }
 
 // The seven who live on the planet.
 pub table Resident | title: Str | habit: Str {
@@ -18,14 +19,23 @@ pub table Resident | title: Str | habit: Str {
   sage             | "Sage"     | "thinks of three strokes, and makes the best"
 }
 
-pub type Keeper = | resident(Resident)
+pub type Keeper = resident(Resident) | guest(Guest)
 
-pub table Keeper.title(self) -> Str { :resident(resident) => resident.title }
+pub table Keeper.title(self) -> Str {
+  :resident(resident) => resident.title
+  :guest(guest)       => guest.name
+}
 
-pub table Keeper.habit(self) -> Str { :resident(resident) => resident.habit }
+pub table Keeper.habit(self) -> Str {
+  :resident(resident) => resident.habit
+  :guest(guest)       => guest.habit
+}
 
 // Where order settles a tie, the lower number comes first.
-pub table Keeper.seniority(self) -> Int { :resident(resident) => Int(resident) }
+pub table Keeper.seniority(self) -> Int {
+  :resident(resident) => Int(resident)
+  :guest(guest)       => Resident.all.size + guest.number
+}
 
 // What a keeper knows when their turn comes.
 pub data View {
@@ -33,11 +43,14 @@ pub data View {
   coat: Coat,
   cowlicks: List<Cowlick>,
   last_stroke: Stroke?,  // The other keeper's, on the other keeper's map.
+  strokes_made: Size,    // By this keeper, in this match.
+  lead: Int,             // This keeper's minutes so far, less the other's.
 }
 
 pub fn Keeper.choose(self, view: View, edit whim: Rng) -> Stroke {
   match self {
     :resident(resident) => resident.choose(view, edit whim)
+    :guest(guest) => guest.choose(view, edit whim)
   }
 }
 
@@ -54,7 +67,7 @@ pub fn Resident.choose(self, view: View, edit whim: Rng) -> Stroke {
   }
 }
 
-fn nearest_tuft(view: View) -> Spot {
+pub fn nearest_tuft(view: View) -> Spot {
   view.half.to_map(cowlicks.nearest(view.cowlicks, view.half).at)
 }
 

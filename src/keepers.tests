@@ -10,7 +10,7 @@ fn view_of(half: Half, tufts: [Spot], last_stroke: Stroke? = none) -> View {
   })
 
   coat = Coat.with_great_cowlick(vec3(0.0, -1.0, 0.0), vec3(0.0, 0.0, 1.0))
-  View { half, coat, cowlicks: whorls, last_stroke }
+  View { half, coat, cowlicks: whorls, last_stroke, strokes_made: 0, lead: 0 }
 }
 
 fn choice(keeper: Resident, view: View, seed: Int = 0) -> Stroke {

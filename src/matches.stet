@@ -25,9 +25,14 @@ pub fn Frame.new(coat: Coat) -> Frame {
 
 pub fn Frame.is_smooth(self, half: Half) -> Bool { cowlicks.is_smooth(@cowlicks, half) }
 
+// What a half has earned in a day that has had these frames. Dawn itself earns nothing.
+pub fn minutes_smooth(frames: [Frame], half: Half) -> Int {
+  minutes_per_leg * frames[1..].count(frame => frame.is_smooth(half))
+}
+
 pub data Sides { west: Keeper, east: Keeper }
 
-pub fn Sides.on(self, half: Half) -> Keeper {
+pub fn Sides.on(self, half: Half) -> read Keeper {
   if half == :west { @west } else { @east }
 }
 
@@ -100,7 +105,15 @@ pub fn play(sides: Sides, seed: Int) -> Match {
 
     half = whose_turn(turn)
     now = frames[turn * legs_per_stroke]
-    view = View { half, coat, cowlicks: now.cowlicks, last_stroke: strokes.last() }
+    view = View {
+      half,
+      coat,
+      cowlicks: now.cowlicks,
+      last_stroke: strokes.last(),
+      strokes_made: turn / 2,
+      lead: minutes_smooth(frames, half) - minutes_smooth(frames, half.other()),
+    }
+
     stroke = choice(sides.on(half), view, seed, turn)
     strokes.push(stroke)
     for leg in 0..legs_per_stroke {
@@ -134,14 +147,24 @@ spec fn follow_strokes(coats: [Coat], strokes: [Stroke]) -> Bool {
 }
 
 // The stroke is the choice of the keeper whose turn it was, who saw the coat as it then lay, its
-// real cowlicks, and the stroke before.
+// real cowlicks, the stroke before, how many they had made, and the score so far.
 spec fn was_chosen(turn: Int, sides: Sides, seed: Int, strokes: [Stroke], coats: [Coat]) -> Bool {
   if not 0 <= turn < strokes_per_day { return false }
   stroke = strokes.get(turn) else return false
   coat = coats.get(turn * legs_per_stroke) else return false
   (half, keeper) = if turn % 2 == 0 { (Half.west, sides.west) } else { (Half.east, sides.east) }
   (found, last_stroke) = (cowlicks.find(coat.lie()), strokes.get(turn - 1))
-  identical(stroke, choice(keeper, View { half, coat, cowlicks: found, last_stroke }, seed, turn))
+  lead = lead_after(turn * legs_per_stroke, half, coats)
+  view = View { half, coat, cowlicks: found, last_stroke, strokes_made: turn / 2, lead }
+  identical(stroke, choice(keeper, view, seed, turn))
+}
+
+// Each leg earns five minutes for a half that it leaves smooth.
+spec fn lead_after(legs: Int, half: Half, coats: [Coat]) -> Int {
+  if not 0 <= legs < coats.size { return 0 }
+  scored = coats[1..legs + 1]
+  5 * scored.count(coat => cowlicks.is_smooth(cowlicks.find(coat.lie()), half))
+    - 5 * scored.count(coat => cowlicks.is_smooth(cowlicks.find(coat.lie()), half.other()))
 }
 
 pub fn Match.dusk(self) -> Frame { @frames[legs_per_day] }

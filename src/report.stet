@@ -1,7 +1,6 @@
 // The results of a tournament, in words.
 import unicode
 import ./keepers { Keeper }
-import ./matches { Sides }
 import ./scoring { Outcome, hours }
 import ./tournament { Standing }
 
@@ -27,7 +26,8 @@ fn results_grid(keepers: [Keeper], outcomes: [Outcome]) -> Text {
   for west in keepers {
     var row: List<Text> = [west.title()]
     for east in keepers {
-      played = outcomes.first_where(outcome => outcome.sides == Sides { west, east })
+      played =
+        outcomes.first_where(outcome => outcome.sides.west == west and outcome.sides.east == east)
       row.push(if played is some(outcome) { score_line(outcome) } else { "-" })
     }
 

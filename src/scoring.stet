@@ -39,7 +39,7 @@ pub fn minutes_after(played: Match, legs: Int, half: Half) -> Int {
 
   claim result == 5 * played.frames[1..legs + 1].count(frame => frame.is_smooth(half))
 
-  minutes_per_leg * played.frames[1..legs + 1].count(frame => smooth_half(frame) == half)
+  matches.minutes_smooth(played.frames[..legs + 1], half)
 }
 
 pub fn judge(played: Match) -> Outcome {

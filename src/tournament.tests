@@ -18,10 +18,17 @@ fn place_in_readme(keeper: Keeper) -> Int {
   listed = [Resident.esther, :chase, :echo, :wisp, :mary, :doodle, :sage]
   match keeper {
     :resident(resident) => listed.find(resident) else panic("not listed")
+    :guest(guest) => listed.size + guest.number
   }
 }
 
 expect Resident.all.all(resident => place_in_readme(:resident(resident)) == Int(resident))
+
+// No two guests of one file have the same number, though two generated ones may.
+fn follows(below: Keeper, above: Keeper) -> Bool {
+  if above is :guest(first) and below is :guest(second) { return first.number <= second.number }
+  place_in_readme(above) < place_in_readme(below)
+}
 
 test "the standings agree with a tally kept match by match" (any_outcomes: List<Outcome>) {
   outcomes = any_outcomes.filter(outcome => outcome.sides.west != outcome.sides.east)
@@ -44,7 +51,7 @@ test "the standings agree with a tally kept match by match" (any_outcomes: List<
     (above, below) = (rows[i - 1], rows[i])
     expect (above.minutes, above.wins) >= (below.minutes, below.wins)
     if (above.minutes, above.wins) == (below.minutes, below.wins) {
-      expect place_in_readme(above.keeper) < place_in_readme(below.keeper)
+      expect follows(below.keeper, above.keeper)
     }
   }
 }

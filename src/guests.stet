@@ -1,0 +1,65 @@
+// Guest keepers, who choose their strokes by written rules.
+import random { Rng }
+import vectors { vec2 }
+import ./comb { Stroke, Touch }
+import ./cowlicks
+import ./globe { Spot }
+import ./keepers { Resident, View }
+
+pub data Guest {
+  number: u8,  // How many guests come before this one in their file.
+  name: Name,
+  habit: Text,
+  rules: List<Rule>,
+  always: Moves,  // The last rule, for when none of the others applies.
+}
+
+pub const longest_name = 10
+pub type Name = Text where 1 <= it.size <= longest_name and it.bytes.all(byte => byte.is_letter())
+
+pub data Rule { conditions: List<Condition>, moves: Moves }
+pub type Condition = smooth | tufted | ahead | behind
+
+pub type Moves = List<Move> where it.size > 0
+pub type Move = straight(Line) | like(Resident)
+
+pub data Line { touch: Touch, from: Place, to: Place, is_at_tuft: Bool }
+pub data Place { x: Coordinate, y: Coordinate }
+
+// From the middle of a guest's map to its rim.
+const rim = 100
+pub type Coordinate = Int where -rim <= it <= rim
+
+// Takes nothing from `whim` but what a resident would, so `like` makes their very stroke.
+pub fn Guest.choose(self, view: View, edit whim: Rng) -> Stroke {
+  match @next_move(view) {
+    :straight(line) => line.stroke(view)
+    :like(resident) => resident.choose(view, edit whim)
+  }
+}
+
+fn Guest.next_move(self, view: View) -> Move {
+  for rule in @rules {
+    if rule.conditions.all(condition => holds(condition, view)) { return in_turn(rule.moves, view) }
+  }
+
+  in_turn(@always, view)
+}
+
+fn holds(condition: Condition, view: View) -> Bool {
+  match condition {
+    :smooth => cowlicks.is_smooth(view.cowlicks, view.half)
+    :tufted => not cowlicks.is_smooth(view.cowlicks, view.half)
+    :ahead => view.lead > 0
+    :behind => view.lead < 0
+  }
+}
+
+fn in_turn(moves: Moves, view: View) -> Move { moves[view.strokes_made % moves.size] }
+
+fn Line.stroke(self, view: View) -> Stroke {
+  origin = if @is_at_tuft { keepers.nearest_tuft(view) } else { vec2(0.0, 0.0) }
+  Stroke.straight(@touch, origin + @from.spot(), origin + @to.spot())
+}
+
+fn Place.spot(self) -> Spot { vec2(F64(@x), F64(@y)) / F64(rim) }

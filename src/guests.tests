@@ -1,0 +1,152 @@
+import random
+import vectors { vec3 }
+import ./coat { Coat }
+import ./cowlicks { Cowlick }
+import ./globe { Half }
+import ./keepers { Keeper }
+import ./lineups { guest, versus }
+import ./matches { Match, Sides }
+
+fn view_of(half: Half, tufts: [Spot], lead: Int = 0, strokes_made: Size = 0) -> View {
+  whorls = tufts.map(tuft => {
+    at = half.to_globe(tuft)
+    Cowlick { kind: :whorl, half: globe.half_at(at), at, eyes: [0, 0] }
+  })
+
+  coat = Coat.with_great_cowlick(vec3(0.0, -1.0, 0.0), vec3(0.0, 0.0, 1.0))
+  View { half, coat, cowlicks: whorls, last_stroke: none, lead, strokes_made }
+}
+
+// Which of some rules is followed. Each is like another resident, to tell them apart.
+fn followed(is_smooth: Bool, lead: Int) -> Move {
+  rules: List<Rule> = [
+    Rule { conditions: [:smooth, :tufted], moves: [:like(:sage)] },
+    Rule { conditions: [:tufted, :behind], moves: [:like(:chase)] },
+    Rule { conditions: [:ahead], moves: [:like(:echo)] },
+    Rule { conditions: [:smooth], moves: [:like(:wisp)] },
+  ]
+
+  tuft = vec2(if is_smooth { 1.1 } else { 0.9 }, 0.0)
+  guest([:like(:mary)], rules).next_move(view_of(:east, [tuft], lead))
+}
+
+test followed {
+  false, -5 => :like(:chase)
+  false, 0  => :like(:mary)
+  false, 5  => :like(:echo)
+  true, -5  => :like(:wisp)
+  true, 0   => :like(:wisp)
+  true, 5   => :like(:echo)
+}
+
+fn line(from: (Coordinate, Coordinate), to: (Coordinate, Coordinate), is_at_tuft: Bool) -> Line {
+  Line {
+    touch: :firm,
+    from: Place { x: from.0, y: from.1 },
+    to: Place { x: to.0, y: to.1 },
+    is_at_tuft,
+  }
+}
+
+fn steps(drawn: Line, view: View) -> Text {
+  drawn.stroke(view).path
+    .map(step => "{(step.x * 100.0).round()} {(step.y * 100.0).round()}")
+    .join(", ")
+}
+
+test "a line has four equal legs, from the middle or from the nearest tuft" (half: Half) {
+  view = view_of(half, [vec2(0.0, -0.8), vec2(0.2, 0.3)])
+  expect steps(line((-40, 1), (40, 21), false), view) == "-40 1, -20 6, 0 11, 20 16, 40 21"
+  expect steps(line((-40, 1), (40, 21), true), view) == "-20 31, 0 36, 20 41, 40 46, 60 51"
+}
+
+test "a tuft over the border is measured from, and then each step is pulled in" (half: Half) {
+  view = view_of(half, [vec2(0.0, 1.6), vec2(1.2, 0.0)])
+  expect steps(line((-80, 0), (0, 0), true), view) == "40 0, 60 0, 80 0, 97 0, 97 0"
+}
+
+// The ticket's words, with none of the program's helpers. A step is in hundredths of the map.
+fn called_for(who: Guest, played: Match, turn: Int) -> (Touch, List<(F64, F64)>)? {
+  (mine, inward) = if turn % 2 == 0 { (Half.west, -1.0) } else { (Half.east, 1.0) }
+  var my_time = 0, their_time = 0
+  for frame in played.frames[1..4 * turn + 1] {
+    if frame.cowlicks.all(found => found.half != mine) { my_time += 5 }
+    if frame.cowlicks.all(found => found.half == mine) { their_time += 5 }
+  }
+
+  tufts = played.frames[4 * turn].cowlicks
+  var truths: List<Condition> = [
+    if tufts.any(found => found.half == mine) { :tufted } else { :smooth },
+  ]
+  if my_time > their_time { truths.push(:ahead) }
+  if my_time < their_time { truths.push(:behind) }
+
+  var moves = copy who.always
+  for rule in reverse who.rules {
+    if rule.conditions.all(word => truths.has(word)) { moves = rule.moves }
+  }
+
+  :straight(move) = moves[turn / 2 % moves.size] else return none
+  tuft = tufts.max_by(found => found.at.y * inward) else panic("there's a cowlick")
+  origin = mine.to_map(tuft.at) * if move.is_at_tuft { 100.0 } else { 0.0 }
+  path = List.filled_by(5, i => {
+    x = origin.x + F64(move.from.x * (4 - i) + move.to.x * i) / 4.0
+    y = origin.y + F64(move.from.y * (4 - i) + move.to.y * i) / 4.0
+    scale = min(97.0 / (x * x + y * y).sqrt(), 1.0)
+    (x * scale, y * scale)
+  })
+
+  (move.touch, path)
+}
+
+// Has a rule for each way that a match can stand, and a different number of lines in each.
+fn planner(seed: Int) -> Guest {
+  var rng = random.new(seed), rules = List<Rule>()
+  words: List<List<Condition>> = [
+    [:ahead, :smooth],
+    [:tufted, :behind],
+    [:behind],
+    [:ahead],
+    [:smooth],
+  ]
+  for i, conditions in words {
+    rules.push(Rule { conditions, moves: lines(i + 1, edit rng) })
+  }
+
+  guest(lines(7, edit rng), rules)
+}
+
+fn lines(count: Int, edit rng: Rng) -> Moves {
+  List.filled_by(count, _ => {
+    ends = List.filled_by(2, _ => Place { x: rng.below(201) - 100, y: rng.below(201) - 100 })
+    touch: Touch = if rng.chance(0.8) { :firm } else { :light }
+    Move.straight(Line { touch, from: ends[0], to: ends[1], is_at_tuft: rng.chance(0.5) })
+  })
+}
+
+test "two guests make just the strokes that their rules call for, on their own halves" {
+  seed = each(1..=6)
+  players = [planner(seed), planner(-seed)]
+  played = matches.play(Sides { west: :guest(players[0]), east: :guest(players[1]) }, seed)
+  for turn, stroke in played.strokes {
+    (touch, path) = called_for(players[turn % 2], played, turn) else panic("they only have lines")
+    expect stroke.touch == touch
+    for i, (x, y) in path {
+      expect (stroke.path[i] * 100.0 - vec2(x, y)).length() < 1e-9
+      half = Half.all[turn % 2]
+      expect globe.half_at(half.to_globe(stroke.path[i])) == half
+    }
+  }
+}
+
+test "a guest who's always like a resident plays that resident's very match, from either side" {
+  resident = each(Resident.all)
+  twin = Keeper.guest(guest([:like(resident)]))
+  (real, sides) = each(
+    (versus(resident, :chase), Sides { west: twin, east: :resident(:chase) }),
+    (versus(:chase, resident), Sides { west: :resident(:chase), east: twin }),
+  )
+
+  (expected, played) = (matches.play(real, 3), matches.play(sides, 3))
+  expect played.strokes == expected.strokes and played.frames == expected.frames
+}
