@@ -1,17 +1,30 @@
 // How each keeper looks and fidgets. A figure faces right, and has its feet at the origin.
 import ./film
-import ./keepers { Keeper }
+import ./globe { Half }
+import ./keepers { Keeper, Resident }
+import ./matches { Sides }
 import ./stage { paper }
 
-pub table color(keeper: Keeper) -> Str {
-  :resident(:esther) => "#ffc933"
-  :resident(:chase)  => "#ff6b5e"
-  :resident(:echo)   => "#52c7ff"
-  :resident(:wisp)   => "#e3d5ff"
-  :resident(:mary)   => "#ff8ad8"
-  :resident(:doodle) => "#9be564"
-  :resident(:sage)   => "#3ee0c0"
-  :guest(_)          => "#ff8a1f"
+// Fifteen colors couldn't all be told apart, so a guest wears whichever of these two is less like
+// their opponent's.
+const orange = "#ff8a1f"
+const violet = "#9078ff"
+
+// Each resident's own color, and that of a guest who plays them.
+table colors(resident: Resident) -> (Literal, Literal) {
+  :esther => ("#ffc933", violet)
+  :chase  => ("#ff6b5e", violet)
+  :echo   => ("#52c7ff", orange)
+  :wisp   => ("#e3d5ff", orange)
+  :mary   => ("#ff8ad8", orange)
+  :doodle => ("#9be564", violet)
+  :sage   => ("#3ee0c0", orange)
+}
+
+pub fn color_on(sides: Sides, half: Half) -> Literal {
+  if sides.on(half) is :resident(resident) { return colors(resident).0 }
+  if sides.on(half.other()) is :resident(opponent) { return colors(opponent).1 }
+  if half == :west { orange } else { violet }
 }
 
 // Drawn around the top of the head.
@@ -38,21 +51,21 @@ table fidget(keeper: Keeper) -> (Str, Str, Int) {
   :guest(_)          => ("rotate", "0;0;22;0;0", 8)            // Bows to the hosts.
 }
 
-pub fn standing(keeper: Keeper) -> Text {
+pub fn standing(keeper: Keeper, color: Str) -> Text {
   (transform, values, ticks) = fidget(keeper)
   fidgeting = "<animateTransform attributeName='transform' type='{transform}' values='{values}' "
     + "dur='{film.seconds(ticks)}' repeatDur='{film.seconds(film.last_tick)}'/>"
-  "<g>{fidgeting}{limbs("M-6-16V0h4M6-16V0h4")}{body(keeper, 0, "M3-51v1M11-51v1")}{limbs("M3-32L19-24")}</g>"
+  "<g>{fidgeting}{limbs("M-6-16V0h4M6-16V0h4")}{body(keeper, color, 0, "M3-51v1M11-51v1")}{limbs("M3-32L19-24")}</g>"
 }
 
-pub fn cheering(keeper: Keeper) -> Text {
+pub fn cheering(keeper: Keeper, color: Str) -> Text {
   arms = limbs("M-8-33L-25-54M8-33L25-54")
-  "<g class='cheering'>{limbs("M-6-16V0h-4M6-16V0h4")}{arms}{body(keeper, 0, "M-6-53v1M6-53v1M-5-46Q0-41 5-46")}</g>"
+  "<g class='cheering'>{limbs("M-6-16V0h-4M6-16V0h4")}{arms}{body(keeper, color, 0, "M-6-53v1M6-53v1M-5-46Q0-41 5-46")}</g>"
 }
 
 // With eyes shut, legs stretched out, and a hand held out to the tuft.
-pub fn sitting(keeper: Keeper) -> Text {
-  "<g class='sitting'>{body(keeper, 14, "M0-50q2 3 5 0M9-50q2 3 5 0")}{limbs("M2-2H25v-6M3-18L22-21")}</g>"
+pub fn sitting(keeper: Keeper, color: Str) -> Text {
+  "<g class='sitting'>{body(keeper, color, 14, "M0-50q2 3 5 0M9-50q2 3 5 0")}{limbs("M2-2H25v-6M3-18L22-21")}</g>"
 }
 
 fn limbs(path: Str) -> Text {
@@ -61,18 +74,18 @@ fn limbs(path: Str) -> Text {
 }
 
 // The coat, head, face and hat, `drop` lower than when standing.
-fn body(keeper: Keeper, drop: Int, face: Str) -> Text {
+fn body(keeper: Keeper, color: Str, drop: Int, face: Str) -> Text {
   """
-    <g transform='translate(0 {drop})' fill='{color(keeper)}'>
+    <g transform='translate(0 {drop})' fill='{color}'>
     <path d='M-15-12Q-14-40 0-40Q14-40 15-12Z'/><circle cy='-51' r='15' fill='{paper}'/>
     <path d='{face}' fill='none'/><path d='{hat(keeper)}' transform='translate(0 -66)'/></g>
     """
 }
 
 // A comb that's `span` wide, with its teeth trailing behind it as it moves to the right.
-pub fn comb(keeper: Keeper, span: Int) -> Text {
+pub fn comb(color: Str, span: Int) -> Text {
   teeth = List.filled_by(span / 12 + 1, i => "M0 {i * 12 - span / 2}h-17").join("")
   outline = "M0 {-span / 2}v{span}{teeth}"
   "<path d='{outline}' stroke-width='12'/>"
-    + "<path d='{outline}' stroke='{color(keeper)}' stroke-width='6'/>"
+    + "<path d='{outline}' stroke='{color}' stroke-width='6'/>"
 }

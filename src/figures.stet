@@ -64,12 +64,13 @@ fn keeper(played: Match, ending: Ending, half: Half) -> Text {
 
 fn pose_at(ending: Ending, half: Half, tick: Tick, places: [Pixel]) -> Text {
   who = ending.outcome.sides.on(half)
+  color = costumes.color_on(ending.outcome.sides, half)
   if tick < dusk.seated_tick {
-    facing(places[tick + 1].x >= places[tick].x, costumes.standing(who))
+    facing(places[tick + 1].x >= places[tick].x, costumes.standing(who, color))
   } else if half == ending.outcome.winner {
-    costumes.cheering(who)
+    costumes.cheering(who, color)
   } else {
-    facing(ending.loser_faces_right(), costumes.sitting(who))
+    facing(ending.loser_faces_right(), costumes.sitting(who, color))
   }
 }
 
@@ -82,6 +83,7 @@ fn comb_at(played: Match, half: Half, tick: Tick) -> Text {
   if whose_turn(turn) != half { return "" }
   leg = film.frame_at(tick) % legs_per_stroke
   bearing = stage.bearing(step_of(played, turn, leg + 1) - step_of(played, turn, leg))
-  drawing = costumes.comb(played.sides.on(half), comb_span(played.strokes[turn].touch))
+  color = costumes.color_on(played.sides, half)
+  drawing = costumes.comb(color, comb_span(played.strokes[turn].touch))
   "<g transform='rotate({bearing})'>{drawing}</g>"
 }

@@ -51,9 +51,9 @@ test "a comb is its keeper's, is as wide as their touch, and faces the way that 
   played = matches.play(versus(:doodle, :wisp), 5)
   for leg in 0..matches.legs_per_day {
     (half, comb) = if leg / 4 % 2 == 0 {
-      (Half.west, costumes.comb(:resident(:doodle), 108))
+      (Half.west, costumes.comb("#9be564", 108))
     } else {
-      (Half.east, costumes.comb(:resident(:wisp), 24))
+      (Half.east, costumes.comb("#e3d5ff", 24))
     }
 
     path = played.strokes[leg / 4].path

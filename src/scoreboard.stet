@@ -61,7 +61,8 @@ fn score(played: Match, half: Half) -> Text {
     words(x, horizon + 42, 28, "{keeper.title()} · {scoring.hours(minutes)} smooth")
   })
 
-  "<g fill='{costumes.color(keeper)}'>\n{so_far}{words(x, horizon + 70, 17, keeper.habit())}</g>\n"
+  color = costumes.color_on(played.sides, half)
+  "<g fill='{color}'>\n{so_far}{words(x, horizon + 70, 17, keeper.habit())}</g>\n"
 }
 
 // Each leg is painted in the color of the keeper who scored it, and uncovered as it's played.
@@ -69,7 +70,7 @@ fn strip(played: Match) -> Text {
   var cells = ""
   for leg, frame in played.frames[1..] {
     scorer = scoring.smooth_half(frame)
-    fill = scorer.map(half => costumes.color(played.sides.on(half))) else "#4a3f75"
+    fill = scorer.map(half => costumes.color_on(played.sides, half)) else "#4a3f75"
     cells.add("<rect x='{leg * cell_width}' width='{cell_width - 1}' height='14' fill='{fill}'/>")
   }
 
