@@ -1,7 +1,8 @@
 // The replay's clock, and the SVG animations that follow it.
 //
 // The SVG is built as Text, because Html takes no data in an animation's values. Nothing is
-// escaped, so only numbers and this program's own words may go into it.
+// escaped, so only numbers, this program's own words and keepers' names, which are all letters, may
+// go into it. A guest's habit goes through Html.
 import ./matches { legs_per_day }
 
 // A tick is one leg of a stroke. The film holds on dawn and on dusk, plays once, and stops.

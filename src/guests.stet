@@ -9,13 +9,22 @@ import ./keepers { Resident, View }
 pub data Guest {
   number: u8,  // How many guests come before this one in their file.
   name: Name,
-  habit: Text,
+  habit: Habit,
   rules: List<Rule>,
   always: Moves,  // The last rule, for when none of the others applies.
 }
 
 pub const longest_name = 10
 pub type Name = Text where 1 <= it.size <= longest_name and it.bytes.all(byte => byte.is_letter())
+
+pub const longest_habit = 45
+pub type Habit = Text where 1 <= it.char_count() <= longest_habit and can_be_shown(it)
+
+// U+FFFE and U+FFFF aren't characters at all, and no SVG can hold them.
+pub fn can_be_shown(text: Str) -> Bool {
+  not text.char_list()
+    .any(c => c is '\u{0}'..='\u{1f}' | '\u{7f}'..='\u{9f}' | '\u{fffe}' | '\u{ffff}')
+}
 
 pub data Rule { conditions: List<Condition>, moves: Moves }
 pub type Condition = smooth | tufted | ahead | behind

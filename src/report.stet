@@ -45,13 +45,20 @@ fn score_line(outcome: Outcome) -> Text {
 }
 
 fn standings_table(standings: [Standing]) -> Text {
-  var rows: List<List<Text>> = [["", "Keeper", "Smooth", "Won", "Lost", "Habit"]]
+  var rows: List<List<Text>> = [["", "Keeper", "Smooth", "Won", "Lost"]]
   for place, row in standings {
-    (name, habit) = (row.keeper.title(), row.keeper.habit())
-    rows.push(["{place + 1}", name, hours(row.minutes), "{row.wins}", "{row.losses}", habit])
+    name = row.keeper.title()
+    rows.push(["{place + 1}", name, hours(row.minutes), "{row.wins}", "{row.losses}"])
   }
 
-  unicode.format_table(rows, [:right, :left, :right, :right, :right])
+  // The habits are added afterward, since format_table would take out marks of text direction.
+  lined_up = unicode.format_table(rows, [:right, :left, :right, :right, :right])
+  var text = ""
+  for i, line in lined_up.lines() {
+    text.add("{line}  {if i == 0 { "Habit" } else { standings[i - 1].keeper.habit() }}\n")
+  }
+
+  text
 }
 
 pub fn verdict(outcome: Outcome) -> Text {

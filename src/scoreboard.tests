@@ -1,3 +1,6 @@
+import ./lineups { guest }
+import ./viewer
+
 test time_of_day {
   0            => "06:00"
   13           => "07:05"
@@ -18,4 +21,21 @@ test counted {
   [:whorl, :whorl]                     => "2 whorls = 2"
   [:parting, :whorl, :great]           => "1 great cowlick + 1 whorl − 1 parting = 2"
   [:great, :parting, :great, :parting] => "2 great cowlicks − 2 partings = 2"
+}
+
+fn guest_words(half: Half, row: Row, text: Str) -> Text {
+  side_words(:guest(guest([:like(:echo)])), half, row, text)
+}
+
+test "a guest's words stay on their own side, however wide they are" {
+  (half, row) = (each(Half.all), each(score_row, habit_row))
+  drawn = guest_words(half, row, each("W", "i", "a", "世", "\u{fdfd}").repeat(each(1, 20, 33, 45)))
+  (x, length) = (viewer.number(drawn, "x"), viewer.number(drawn, "textLength"))
+  (left, right) = if half == :west { (0, 600 - row.gap) } else { (600 + row.gap, 1200) }
+  expect length > 0 and 2 * left <= 2 * x - length and 2 * x + length <= 2 * right
+}
+
+test "a guest's habit can't be taken for markup, and keeps its spaces" {
+  expect guest_words(:west, habit_row, "<g>  & ]]>")
+    .ends_with(" xml:space='preserve'>&lt;g&gt;  &amp; ]]&gt;</text>")
 }

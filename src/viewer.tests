@@ -7,6 +7,10 @@ fn listed(svg: Str, attribute: Str) -> List<Text> {
   rest.cut('\'').0.split(';').map(value => "{value}")
 }
 
+pub fn number(svg: Str, attribute: Str) -> Int {
+  listed(svg, attribute)[0].to_int() else panic("it isn't a whole number")
+}
+
 // The first animation's value at each tick.
 pub fn glide_values(svg: Str) -> List<Text> { listed(svg, "values") }
 
