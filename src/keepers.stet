@@ -37,6 +37,8 @@ pub table Keeper.seniority(self) -> Int {
   :guest(guest)       => Resident.all.size + guest.number
 }
 
+pub fn Keeper.is_called(self, name: Str) -> Bool { @title().equals_no_case_ascii(name) }
+
 // What a keeper knows when their turn comes.
 pub data View {
   half: Half,

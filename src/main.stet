@@ -1,6 +1,8 @@
 import cli
 import io
-import ./keepers { Keeper, Resident }
+import system
+import ./guest_file
+import ./guests { Guest }
 import ./matches
 import ./replay
 import ./report
@@ -10,14 +12,15 @@ import ./tournament
 // Keepers comb their halves of a hairy planet. Plays every pairing, prints the standings, and
 // saves the closest match as an animated SVG.
 data Options {
-  seed: Int = 1,            // sets the morning's cowlick and the keepers' whims
-  out: cli.File?,           // where to save the replay (default: cowlick.svg)
-  keepers: List<Resident>,  // who enters (default: everyone)
+  seed: Int = 1,        // sets the morning's cowlick and the keepers' whims
+  out: cli.File?,       // where to save the replay (default: cowlick.svg)
+  guests: cli.File?,    // a file of one to eight keepers of your own (see README.md)
+  keepers: List<Text>,  // who enters, in any case (default: everyone)
 }
-  where keepers.is_empty() or keepers.any(keeper => keeper != keepers[0]),
-    "name at least two different keepers"
 
-Options is cli.Cli { keepers as "KEEPER", out as "-o --out FILE" }
+Options is cli.Cli {
+  keepers as "KEEPER", out as "-o --out FILE", guests as "--guests FILE"
+}
 
 // All luck comes from the seed, so the same command gives the same tournament.
 claim never uses Clock
@@ -39,8 +42,18 @@ fn main() -> u8 {
   }
 
   options = cli.read<Options>("cowlick") catch e { return cli.report(e) }
-  named = Resident.all.filter(keeper => options.keepers.is_empty() or options.keepers.has(keeper))
-  entrants = named.map(resident => Keeper.resident(resident))
+  var guests = List<Guest>()
+  if options.guests is some(file) {
+    text = io.read_text(file.path()) catch e { return io.report(1, "cowlick: {e}") }
+    guests = guest_file.parse(text) catch e {
+      return io.report(2, system.unquoted_line("cowlick: {file.text()}:{e.line}: {e.problem}"))
+    }
+  }
+
+  entrants = tournament.enter(guests, options.keepers) catch e {
+    return cli.report(cli.invalid("cowlick", system.unquoted_line(e.problem)))
+  }
+
   outcomes = tournament.play_all(entrants, options.seed)
 
   // A match is settled by its sides and the seed, so playing it again gives the same strokes.

@@ -87,3 +87,204 @@ test "a replay that can't be saved is an error" with scenarios {
     expect result.stderr.contains("no such file or folder")
   })
 }
+
+test "a guest who's always like Sage scores as Sage does, and comes after her" with scenarios {
+  with_tool(() => {
+    write_file(
+      "guests.txt",
+      """
+        keeper Twin: does whatever Sage would
+          always: like sage
+        """,
+    )
+
+    expect run_command("--guests guests.txt --seed 3 twin Sage esther") == CommandResult {
+      stdout: """
+        Minutes smooth, west-east. A star marks the winner.
+        West \\ East  Sage      Twin      Esther
+        Sage         -         230-420*  *330-290
+        Twin         230-420*  -         *330-290
+        Esther       265-355*  265-355*  -
+
+        Standings after 6 matches
+           Keeper   Smooth  Won  Lost  Habit
+        1  Sage    22h 15m    3     1  thinks of three strokes, and makes the best
+        2  Twin    22h 15m    3     1  does whatever Sage would
+        3  Esther  18h 30m    0     4  always brushes east
+
+        The closest match was Sage (west) against Esther (east).
+        Sage won by 40 minutes, after 29 passes of the cowlick.
+        Its replay is in cowlick.svg.
+
+        """,
+    }
+  })
+}
+
+test "the ticket's Nora plays Echo and Mary" with scenarios {
+  with_tool(() => {
+    write_file(
+      "guests.txt",
+      """
+        # Blank lines, and lines that start with #, are skipped.
+        keeper Nora: mows, unless she's winning
+          tufted behind: firm -40 0 to 40 0 at tuft
+          ahead: like echo
+          always: firm -60 30 to 60 30, light 60 -30 to -60 -30
+        """,
+    )
+
+    expect run_command("--guests guests.txt nora echo mary") == CommandResult {
+      stdout: """
+        Minutes smooth, west-east. A star marks the winner.
+        West \\ East  Mary      Nora      Echo
+        Mary         -         *340-305  *330-305
+        Nora         *290-285  -         310-355*
+        Echo         245-400*  295-415*  -
+
+        Standings after 6 matches
+           Keeper   Smooth  Won  Lost  Habit
+        1  Mary    22h 35m    3     1  combs the last stroke backward
+        2  Nora    22h 00m    2     2  mows, unless she's winning
+        3  Echo    20h 00m    1     3  copies the last stroke
+
+        The closest match was Nora (west) against Mary (east).
+        Nora won by 5 minutes, after 20 passes of the cowlick.
+        Its replay is in cowlick.svg.
+
+        """,
+    }
+  })
+}
+
+test "guests who are level go in their file's order, and only those who are named play"
+    with scenarios {
+  with_tool(() => {
+    write_file(
+      "guests.txt",
+      """
+        keeper Zed: combs <corner> & corner: #1
+        always: firm -100 -100 to 100 100
+
+        keeper Unused: stays at home
+        always: light 0 0 to 0 0
+
+        keeper annaBELLE:   is Zed's double
+            always:   firm  -100 -100  to  100 100
+        """,
+    )
+
+    expect run_command("--guests guests.txt --seed 7 ANNABELLE zed chase") == CommandResult {
+      stdout: """
+        Minutes smooth, west-east. A star marks the winner.
+        West \\ East  Zed       annaBELLE  Chase
+        Zed          -         295-405*   *410-115
+        annaBELLE    295-405*  -          *410-115
+        Chase        105-460*  105-460*   -
+
+        Standings after 6 matches
+           Keeper      Smooth  Won  Lost  Habit
+        1  Zed        26h 10m    3     1  combs <corner> & corner: #1
+        2  annaBELLE  26h 10m    3     1  is Zed's double
+        3  Chase       7h 20m    0     4  chases the nearest tuft
+
+        The closest match was Zed (west) against annaBELLE (east).
+        annaBELLE won by 110 minutes, after 30 passes of the cowlick.
+        Its replay is in cowlick.svg.
+
+        """,
+    }
+  })
+}
+
+test "a guest counts all of their strokes, whichever rules made them" with scenarios {
+  with_tool(() => {
+    write_file(
+      "guests.txt",
+      """
+        keeper Otto: has a plan for everything
+          smooth ahead: firm 0 -60 to 0 60, like Wisp, firm -30 20 to 10 -50 at tuft
+          behind: like SAGE, firm 50 0 to -50 0
+          tufted: firm 20 -45 to -20 45 at tuft
+          always: like doodle, like mary
+        """,
+    )
+
+    expect run_command("--guests guests.txt --seed 2 otto doodle esther") == CommandResult {
+      stdout: """
+        Minutes smooth, west-east. A star marks the winner.
+        West \\ East  Esther    Otto      Doodle
+        Esther       -         *305-305  *475-150
+        Otto         *350-295  -         *320-295
+        Doodle       60-490*   200-360*  -
+
+        Standings after 6 matches
+           Keeper   Smooth  Won  Lost  Habit
+        1  Esther  26h 05m    3     1  always brushes east
+        2  Otto    22h 15m    3     1  has a plan for everything
+        3  Doodle  11h 45m    0     4  draws curls wherever she likes
+
+        The closest match was Esther (west) against Otto (east).
+        They tied on 5h 05m, and Esther won for being smooth last, after 19 passes of the cowlick.
+        Its replay is in cowlick.svg.
+
+        """,
+    }
+  })
+}
+
+test "a file with a mistake is refused whole, whoever is entered" with scenarios {
+  with_tool(() => {
+    (rest, message) = each(
+      (
+        "\n# Bo isn't entered.\nkeeper Bo: overreaches\n  always: like echo, firm 0 0 to 101 0\n",
+        "6: `101` isn't a whole number from -100 to 100",
+      ),
+      (
+        "keeper Bo: has no last rule\n  smooth: like echo\n  tufted: like sage\n",
+        "3: Bo needs a last rule, `always`",
+      ),
+      (
+        "\nkeeper SAGE: is an impostor\n  always: like wisp\n",
+        "4: the name SAGE is taken by another keeper",
+      ),
+    )
+
+    write_file("guests.txt", "keeper Ann: is fine\n  always: like chase\n{rest}")
+    expect run_command("--guests guests.txt {each("", "ann sage", "echo mary", "bo")}")
+      == CommandResult { exit_code: 2, stderr: "cowlick: guests.txt:{message}\n" }
+    expect read_file("cowlick.svg") is none
+  })
+}
+
+test "a file of guests that can't be read is an error" with scenarios {
+  with_tool(() => {
+    latin_1: List<u8> = ['#', 0xe9]
+    write_file("latin.txt", latin_1)
+    name = each("missing.txt", "latin.txt")
+    result = run_command("--guests {name} echo mary")
+    expect result.exit_code == 1 and result.stdout == "" and result.stderr.contains(name)
+    expect read_file("cowlick.svg") is none
+  })
+}
+
+test "a name in two cases is one keeper, and a stranger is told who there is" with scenarios {
+  with_tool(() => {
+    write_file("guests.txt", "keeper Ann: is fine\nalways: like chase")
+    alone = "cowlick: name at least two different keepers (see --help)\n"
+    expect run_command("--guests guests.txt {each("ann", "ANN ann", "Echo echo")}")
+      == CommandResult { exit_code: 2, stderr: alone }
+
+    everyone = "esther, chase, echo, wisp, mary, doodle, sage, ann"
+    expect run_command("--guests guests.txt ann echo bob") == CommandResult {
+      exit_code: 2,
+      stderr: "cowlick: KEEPER has to be one of {everyone} (see --help)\n",
+    }
+  })
+}
+
+test "the help mentions guests" with scenarios {
+  with_tool(() => {
+    expect run_command("--help").stdout.contains("--guests FILE")
+  })
+}

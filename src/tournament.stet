@@ -1,11 +1,33 @@
 // Every pairing from both sides, the standings, and the closest match.
 import parallel
 import ./globe { Half }
-import ./keepers { Keeper }
+import ./guests { Guest }
+import ./keepers { Keeper, Resident }
 import ./matches { Sides }
 import ./scoring { Outcome }
 
 pub data Standing { keeper: Keeper, minutes: Int, wins: Int, losses: Int }
+
+pub data BadNames { problem: Text }
+
+// Those who are named, or else everyone. The seven come first, whatever the order of the names.
+pub fn enter(guests: [Guest], names: [Text]) -> List<Keeper> {
+  everyone = Resident.all.map(resident => Keeper.resident(resident))
+    + guests.map(guest => Keeper.guest(guest))
+  if names.is_empty() { return everyone }
+
+  if not names.all(name => everyone.any(keeper => keeper.is_called(name))) {
+    choices = everyone.map(keeper => keeper.title().lower_ascii()).join(", ")
+    fail BadNames { problem: "KEEPER has to be one of {choices}" }
+  }
+
+  named = everyone.filter(keeper => names.any(name => keeper.is_called(name)))
+  if named.size < 2 {
+    fail BadNames { problem: "name at least two different keepers" }
+  }
+
+  named
+}
 
 // A keeper who's named twice still enters once.
 pub fn fixtures(entrants: [Keeper]) -> List<Sides> {
