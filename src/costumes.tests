@@ -1,6 +1,6 @@
 import ./lineups { guest }
 
-fn nora() -> Keeper { :guest(guest([:like(:sage)])) }
+fn nora() -> Keeper { :guest(Frozen.of(guest([:like(:sage)]))) }
 
 // How far apart two colors are, with red, green and blue each from 0 to 255.
 fn distance(a: Str, b: Str) -> Int {

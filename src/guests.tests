@@ -127,7 +127,10 @@ fn lines(count: Int, edit rng: Rng) -> Moves {
 test "two guests make just the strokes that their rules call for, on their own halves" {
   seed = each(1..=6)
   players = [planner(seed), planner(-seed)]
-  played = matches.play(Sides { west: :guest(players[0]), east: :guest(players[1]) }, seed)
+  played = matches.play(
+    Sides { west: :guest(Frozen.of(players[0])), east: :guest(Frozen.of(players[1])) },
+    seed,
+  )
   for turn, stroke in played.strokes {
     (touch, path) = called_for(players[turn % 2], played, turn) else panic("they only have lines")
     expect stroke.touch == touch
@@ -141,7 +144,7 @@ test "two guests make just the strokes that their rules call for, on their own h
 
 test "a guest who's always like a resident plays that resident's very match, from either side" {
   resident = each(Resident.all)
-  twin = Keeper.guest(guest([:like(resident)]))
+  twin = Keeper.guest(Frozen.of(guest([:like(resident)])))
   (real, sides) = each(
     (versus(resident, :chase), Sides { west: twin, east: :resident(:chase) }),
     (versus(:chase, resident), Sides { west: :resident(:chase), east: twin }),

@@ -19,7 +19,8 @@ pub table Resident | title: Str | habit: Str {
   sage             | "Sage"     | "thinks of three strokes, and makes the best"
 }
 
-pub type Keeper = resident(Resident) | guest(Guest)
+// A guest may have any number of rules, so all of their matches share one copy.
+pub type Keeper = resident(Resident) | guest(Frozen<Guest>)
 
 pub table Keeper.title(self) -> Str {
   :resident(resident) => resident.title

@@ -24,7 +24,7 @@ test counted {
 }
 
 fn guest_words(half: Half, row: Row, text: Str) -> Text {
-  side_words(:guest(guest([:like(:echo)])), half, row, text)
+  side_words(:guest(Frozen.of(guest([:like(:echo)]))), half, row, text)
 }
 
 test "a guest's words stay on their own side, however wide they are" {

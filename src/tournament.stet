@@ -13,7 +13,7 @@ pub data BadNames { problem: Text }
 // Those who are named, or else everyone. The seven come first, whatever the order of the names.
 pub fn enter(guests: [Guest], names: [Text]) -> List<Keeper> {
   everyone = Resident.all.map(resident => Keeper.resident(resident))
-    + guests.map(guest => Keeper.guest(guest))
+    + guests.map(guest => Keeper.guest(Frozen.of(guest)))
   if names.is_empty() { return everyone }
 
   if not names.all(name => everyone.any(keeper => keeper.is_called(name))) {

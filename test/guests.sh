@@ -35,3 +35,25 @@ The closest match was Chase (west) against Echo (east).
 Echo won by 5 minutes, after 27 passes of the cowlick.
 Its replay is in cowlick.svg.
 END
+
+# The most guests, each with 50,000 rules that never apply. They change no match among the seven.
+for name in A B C D E F G H; do
+  echo "keeper $name: has a great many rules"
+  yes 'smooth tufted: firm 1 2 to 3 4, like sage' | head -n 50000
+  echo "always: like chase"
+done > crowd.txt
+
+"$PROGRAM" --guests crowd.txt > crowded
+"$PROGRAM" > alone
+grep -q '^Standings after 210 matches$' crowded
+
+# Prints a line for each match among the seven, from the grid of results.
+among_the_seven() {
+  awk 'NF == 0 { exit }
+       NR == 2 { for (i = 4; i <= NF; i++) east[i - 2] = $i }
+       NR > 2 && length($1) > 1 { for (i = 2; i <= NF; i++) if (length(east[i]) > 1) print $1, east[i], $i }' "$1" | sort
+}
+
+among_the_seven alone > expected
+test "$(wc -l < expected)" -eq 49
+among_the_seven crowded | diff expected -
