@@ -8,7 +8,8 @@ from both sides, prints the standings, and saves the closest match as an animate
     stet build                              # writes tmp/main
     tmp/main                                # prints the standings, and saves cowlick.svg
     tmp/main --seed 4                       # another morning, and other whims
-    tmp/main esther doodle --out duel.svg   # only these keepers
+    tmp/main esther doodle --out duel.svg   # only these keepers, named in any case
+    tmp/main --guests guests.txt            # keepers of your own play too
 
 Open the SVG in a browser. It plays once, for about a minute, and ends at dusk with the loser
 sitting beside the tuft. Each dash is one hair, colored by the way that it points. White tufts mark
@@ -23,6 +24,44 @@ the cowlicks, and a half has a halo while it's smooth.
 | mary | combs the last stroke backward |
 | doodle | draws curls wherever she likes |
 | sage | thinks of three strokes, and makes the best |
+
+## Keepers of your own
+Save this as guests.txt, and challenge Sage with `tmp/main --guests guests.txt nora sage`. With no
+names, the seven and all of the guests play.
+
+    # Blank lines, and lines that start with #, are skipped.
+    keeper Nora: mows, unless she's winning
+      tufted behind: firm -40 0 to 40 0 at tuft
+      ahead: like echo
+      always: firm -60 30 to 60 30, light 60 -30 to -60 -30
+
+A file has one to eight guests. Indents, and extra spaces between or around the parts, don't matter.
+
+**Who.** `keeper NAME: HABIT` begins a guest. The name is 1 to 10 English letters, and differs from
+every other keeper's, ignoring case. The habit is 1 to 45 characters, none a control character.
+
+**When.** Each rule is `WORDS: MOVES`. A guest follows their first rule whose words are all true as
+the stroke begins. Their last rule, and no other, is `always`, alone.
+
+| Word | True when |
+|-|-|
+| `smooth`, `tufted` | their own half has no cowlick, or has one |
+| `ahead`, `behind` | they have more minutes in this match so far, or fewer. When level, neither is |
+
+**What.** A rule lists one or more moves, with commas between them. A guest's first stroke of the
+match takes the first move, their second the second, and so round, counting all their strokes,
+whichever rules made them.
+- `firm X Y to X Y`, or `light X Y to X Y`, is a straight stroke in four equal legs on the guest's
+  map. Numbers are whole, from -100 to 100. The middle is 0 0, X is east, Y is north, and the rim is
+  100 away.
+- With `at tuft` after it, both ends are measured instead from the cowlick nearest the middle of the
+  guest's half, even if it's over the border.
+- Then each of the five steps that's over 97 from the middle is pulled straight in to 97. A leg that
+  goes nowhere turns no hair.
+- `like NAME`, for one of the seven, is the very stroke that keeper would make in the guest's place.
+
+A file with a mistake is refused whole, with exit code 2 and a message that gives `FILE:LINE` for the
+first one. A file that can't be read exits with 1. In the replay, guests wear top hats.
 
 ## The game
 The planet has 812 hairs, at the corners of 1,620 triangular patches. If the hair makes a full turn

@@ -13,6 +13,15 @@ COUNTS = {"#whorl": 1, "#parting": -1, "#great": 2}
 NOUNS = {2: "great cowlick", 1: "whorl", -1: "parting"}
 COLORS = {"Esther": "#ffc933", "Chase": "#ff6b5e", "Echo": "#52c7ff", "Wisp": "#e3d5ff",
           "Mary": "#ff8ad8", "Doodle": "#9be564", "Sage": "#3ee0c0", None: "#4a3f75"}
+ORANGE, VIOLET = "#ff8a1f", "#9078ff"
+GUESTS = """
+keeper Nora: mows, unless she's winning
+  tufted behind: firm -40 0 to 40 0 at tuft
+  ahead: like echo
+  always: firm -60 30 to 60 30, light 60 -30 to -60 -30
+keeper WWWWWWWWWW: WWWWWWWWWW  </text> & 'é' WWWWWWWWWWWWWWWWWWW
+  always: firm 0 -100 to 0 100, like doodle
+"""
 
 
 def tag(element):
@@ -165,7 +174,7 @@ def check_who_is_who(replay, names, printed):
         paints = {each.get(paint) for each in replay.parts[half].iter() for paint in ("fill", "stroke")}
         assert paints & set(COLORS.values()) == {COLORS[name]}, name
         assert score.get("fill") == COLORS[name] and name in "".join(score.itertext())
-        assert re.search(rf"^\d  {name} .*  {score[-1].text}$", printed, re.MULTILINE), name
+        assert re.search(rf"^\d  {name} .*  {re.escape(score[-1].text)}$", printed, re.MULTILINE), name
 
 
 def check_the_caption(replay, names, printed):
@@ -271,14 +280,23 @@ def check_score_and_ending(replay, printed):
             assert any(math.dist(seat, at) < 70 for at, _ in replay.tufts(LAST))
 
 
-# The whole field, a tie on time for each side, a rout, and curved strokes.
-for arguments in ([], ["--seed", "4"], ["--seed", "21"], ["wisp", "sage"], ["doodle", "mary"]):
+with open("guests.txt", "w", encoding="utf-8") as file:
+    file.write(GUESTS)
+
+# The whole field, a tie on time for each side, a rout, curved strokes, and a guest against each kind.
+for arguments in ([], ["--seed", "4"], ["--seed", "21"], ["wisp", "sage"], ["doodle", "mary"],
+                  ["--guests", "guests.txt", "nora", "sage"],
+                  ["--guests", "guests.txt", "nora", "wwwwwwwwww"]):
     printed = subprocess.check_output([os.environ["PROGRAM"], *arguments], text=True)
     replay = Replay("cowlick.svg")
     check_tufts_match_the_dashes(replay)
     check_strokes_turn_the_dashes(replay)
     check_score_and_ending(replay, printed)
     names = dict(zip(CENTERS, re.search(r"was (\w+) \(west\) against (\w+)", printed).groups()))
+    if set(names.values()) == {"Nora", "Sage"}:
+        COLORS["Nora"] = ORANGE
+    elif "Nora" in names.values():
+        COLORS.update({names["west"]: ORANGE, names["east"]: VIOLET})
     check_the_trail_is_under_the_keeper(replay)
     check_halos(replay)
     check_the_scoreboard(replay, names)
