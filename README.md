@@ -89,12 +89,26 @@ Each of these is proved for every call that returns, as far as the limit that fo
 - The morning's hair depends on the seed alone, and shows just the great cowlick, in the west. That's
   checked on every run, and a morning that fails is drawn again. That one is found is only tested.
 - The keepers take turns, west first. Each recorded stroke is what that turn's keeper chose, given
-  the hair as it then lay, its cowlicks and the stroke before. Their habits are only tested.
+  the hair as it then lay, its cowlicks, the stroke before, how many strokes they had made and the
+  score so far. The habits of the seven are only tested.
 - Each frame shows the hair of the frame before, after the next leg of the recorded stroke on that
   keeper's half, and holds just the cowlicks that are found from it. What a leg does to the hair,
   including where the comb lands and how the hair settles, is only tested.
 - Each of a stroke's five steps is inside the rim of its keeper's map. That the rim is the border of
   their half is only tested.
+
+**Guests**
+- A guest's move comes from their first rule whose words are all true, or else from `always`, and
+  goes round that rule's list by the count of all their strokes. Turning a `firm` or `light` move
+  into five steps, and that a leg that goes nowhere turns no hair, are only tested.
+- A guest whose only rule is `always: like NAME` makes the very stroke that NAME would, in any
+  position. That whole matches then come out alike is only tested.
+- Each match's result depends on its two keepers and the seed alone, so entering a guest changes no
+  other match.
+- A file that's accepted has one to eight guests, numbered from first to last, and nobody plays once
+  a file has been refused. Reading its lines, and finding its first mistake, are only tested.
+- If the names on the command line are accepted, just those keepers enter, or everyone if there are
+  none. Matching a name to a keeper, the order of entry, and which names are refused are only tested.
 
 **The results**
 - A half scores five minutes for each frame after dawn in which it's smooth. The two scores never
@@ -102,8 +116,8 @@ Each of these is proved for every call that returns, as far as the limit that fo
   that was smooth last. Counting the passes is only tested.
 - Every two entrants play exactly once from each side, all with the same seed.
 - The standings have one row for each keeper who played, with all of their minutes, wins and losses.
-  They go by time, then by wins, and then in the order that the program lists the keepers. That this
-  is the table's order above is only tested.
+  They go by time, then by wins, and then by the keepers' seniority. That this is the order of the
+  table of the seven, and then of the guests' file, is only tested.
 - No match has a smaller margin than the one that's picked as the closest. Among equals, it's the
   first with the most passes.
 - The report is made from the one tournament that's played, and the replay that's saved is drawn
@@ -123,4 +137,5 @@ match at every tick. test/replay.py reads the built program's SVG back as a view
 the tufts against the dashes, the dashes and the trail against the keepers' paths, the halos and the
 scoreboard against the tufts, and the ending and its caption against the printed results. It also
 checks that a viewer that can't animate gets the last scene. No test plays the SVG in a browser, or
-judges how the scenery and the costumes look.
+judges how the scenery and the costumes look. A guest's words are given a length that fits the
+scoreboard, which relies on the viewer to follow SVG's `textLength`, as browsers do.

@@ -45,12 +45,17 @@ pub fn Stroke.along(touch: Touch, route: fn(F64) -> Spot) -> Stroke {
   for i in 1..=legs_per_stroke {
     invariant every step in path { step.length() < 1.0 }
 
-    // A leg has to go exactly nowhere, or the comb would turn the hair whichever way it rounded.
-    next = within_reach(route(F64(i) / F64(legs_per_stroke)))
-    path[i] = if (next - path[i - 1]).length() < rounding { path[i - 1] } else { next }
+    path[i] = step_from(path[i - 1], within_reach(route(F64(i) / F64(legs_per_stroke))))
   }
 
   Stroke { path, touch }
+}
+
+// A leg has to go exactly nowhere, or the comb would turn the hair whichever way it rounded.
+fn step_from(last: Spot, next: Spot) -> Spot {
+  claim identical(result, last) or identical(result, next)
+
+  if (next - last).length() < rounding { last } else { next }
 }
 
 pub fn Stroke.straight(touch: Touch, from: Spot, to: Spot) -> Stroke {

@@ -16,6 +16,10 @@ fn Entry.is_keeper(self) -> Bool { @words.first() == "keeper" }
 
 // Fails with the file's first mistake.
 pub fn parse(file: Str) -> List<Guest> {
+  claim if succeeds {
+    1 <= result.size <= 8 and every i, guest in result { guest.number == i }
+  }
+
   entries = entries_of(file)
   var found = List<Guest>(), start = 0
   while entries.get(start) is some(heading) {

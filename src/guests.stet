@@ -48,11 +48,32 @@ pub fn Guest.choose(self, view: View, edit whim: Rng) -> Stroke {
 }
 
 fn Guest.next_move(self, view: View) -> Move {
+  // The first rule that applies is followed, and all of the guest's strokes count toward its move.
+  claim every i, rule in @rules {
+    if applies(rule, view) and every j in 0..i { not applies(@rules[j], view) } {
+      result == rule.moves[view.strokes_made % rule.moves.size]
+    }
+  }
+
+  claim if every rule in @rules { not applies(rule, view) } {
+    result == @always[view.strokes_made % @always.size]
+  }
+
   for rule in @rules {
     if rule.conditions.all(condition => holds(condition, view)) { return in_turn(rule.moves, view) }
   }
 
   in_turn(@always, view)
+}
+
+spec fn applies(rule: Rule, view: View) -> Bool {
+  has_tuft = view.cowlicks.any(cowlick => cowlick.half == view.half)
+  every word in rule.conditions {
+    (word == :smooth and not has_tuft)
+      or (word == :tufted and has_tuft)
+      or (word == :ahead and view.lead > 0)
+      or (word == :behind and view.lead < 0)
+  }
 }
 
 fn holds(condition: Condition, view: View) -> Bool {

@@ -41,6 +41,9 @@ fn main() -> u8 {
     any replay.draw(_) returned svg { bytes == svg.bytes }
   }
 
+  // Nobody plays, and so nothing is reported or saved, once the guests' file has been refused.
+  claim before tournament.play_all(_, _) { not guest_file.parse failed _ }
+
   options = cli.read<Options>("cowlick") catch e { return cli.report(e) }
   var guests = List<Guest>()
   if options.guests is some(file) {

@@ -5,7 +5,8 @@ import ./coat { Coat, Lie }
 import ./comb { Leg, Stroke, legs_per_stroke }
 import ./cowlicks { Cowlick }
 import ./globe { Half }
-import ./keepers { Keeper, View }
+import ./guests { Guest, Move }
+import ./keepers { Keeper, Resident, View }
 
 // The day runs from 06:00 to 18:00, and the hair is inspected after each leg of each stroke.
 pub const dawn_minute = 6 * 60
@@ -80,6 +81,22 @@ fn choice(keeper: Keeper, view: View, seed: Int, turn: Int) -> Stroke {
   keeper.choose(view, edit whim)
 }
 
+// Wherever they stand, a guest whose only rule is `always: like sage` makes Sage's very stroke.
+pub proof fn twins_choose_alike(
+  twin: Frozen<Guest>,
+  resident: Resident,
+  view: View,
+  seed: Int,
+  turn: Int,
+) {
+  require twin.rules.is_empty() and twin.always == [Move.like(resident)]
+
+  claim if choice(:guest(twin), view, seed, turn) returns copied
+      and choice(:resident(resident), view, seed, turn) returns real {
+    identical(copied, real)
+  }
+}
+
 pub fn play(sides: Sides, seed: Int) -> Match {
   claim result.sides == sides
 
@@ -91,7 +108,7 @@ pub fn play(sides: Sides, seed: Int) -> Match {
 
   // The keepers take turns, one stroke each.
   claim every turn in 0..strokes_per_day {
-    was_chosen(turn, sides, seed, result.strokes, result.coats)
+    was_chosen(turn, sides, seed, result.strokes, result.coats, result.frames)
   }
 
   var coat = dawn_coat(seed)
@@ -101,7 +118,7 @@ pub fn play(sides: Sides, seed: Int) -> Match {
     invariant strokes.size == turn and frames.size == turn * legs_per_stroke + 1
     invariant are_pictures(frames, coats) and follow_strokes(coats, strokes)
     invariant identical(coats[0], dawn_coat(seed)) and identical(coats[coats.size - 1], coat)
-    invariant every earlier in 0..turn { was_chosen(earlier, sides, seed, strokes, coats) }
+    invariant every earlier in 0..turn { was_chosen(earlier, sides, seed, strokes, coats, frames) }
 
     half = whose_turn(turn)
     now = frames[turn * legs_per_stroke]
@@ -120,7 +137,7 @@ pub fn play(sides: Sides, seed: Int) -> Match {
       invariant frames.size == turn * legs_per_stroke + leg + 1
       invariant are_pictures(frames, coats) and follow_strokes(coats, strokes)
       invariant identical(coats[0], dawn_coat(seed)) and identical(coats[coats.size - 1], coat)
-      invariant every made in 0..turn + 1 { was_chosen(made, sides, seed, strokes, coats) }
+      invariant every made in 0..turn + 1 { was_chosen(made, sides, seed, strokes, coats, frames) }
 
       coat = pulled(coat, stroke, half, leg)
       frames.push(Frame(coat))
@@ -148,23 +165,24 @@ spec fn follow_strokes(coats: [Coat], strokes: [Stroke]) -> Bool {
 
 // The stroke is the choice of the keeper whose turn it was, who saw the coat as it then lay, its
 // real cowlicks, the stroke before, how many they had made, and the score so far.
-spec fn was_chosen(turn: Int, sides: Sides, seed: Int, strokes: [Stroke], coats: [Coat]) -> Bool {
-  if not 0 <= turn < strokes_per_day { return false }
+spec fn was_chosen(
+  turn: Int,
+  sides: Sides,
+  seed: Int,
+  strokes: [Stroke],
+  coats: [Coat],
+  frames: [Frame],
+) -> Bool {
+  if not 0 <= turn < strokes_per_day or frames.size != coats.size { return false }
   stroke = strokes.get(turn) else return false
   coat = coats.get(turn * legs_per_stroke) else return false
   (half, keeper) = if turn % 2 == 0 { (Half.west, sides.west) } else { (Half.east, sides.east) }
   (found, last_stroke) = (cowlicks.find(coat.lie()), strokes.get(turn - 1))
-  lead = lead_after(turn * legs_per_stroke, half, coats)
+  scored = frames[1..turn * legs_per_stroke + 1]
+  lead = 5 * scored.count(frame => frame.is_smooth(half))
+    - 5 * scored.count(frame => frame.is_smooth(half.other()))
   view = View { half, coat, cowlicks: found, last_stroke, strokes_made: turn / 2, lead }
   identical(stroke, choice(keeper, view, seed, turn))
-}
-
-// Each leg earns five minutes for a half that it leaves smooth.
-spec fn lead_after(legs: Int, half: Half, coats: [Coat]) -> Int {
-  if not 0 <= legs < coats.size { return 0 }
-  scored = coats[1..legs + 1]
-  5 * scored.count(coat => cowlicks.is_smooth(cowlicks.find(coat.lie()), half))
-    - 5 * scored.count(coat => cowlicks.is_smooth(cowlicks.find(coat.lie()), half.other()))
 }
 
 pub fn Match.dusk(self) -> Frame { @frames[legs_per_day] }

@@ -12,6 +12,14 @@ pub data BadNames { problem: Text }
 
 // Those who are named, or else everyone. The seven come first, whatever the order of the names.
 pub fn enter(guests: [Guest], names: [Text]) -> List<Keeper> {
+  claim if succeeds {
+    result.size >= 2 and every keeper: Keeper {
+      is_known = keeper is :resident(_) or (keeper is :guest(guest) and guests.has(guest))
+      result.has(keeper)
+        == (is_known and (names.is_empty() or names.any(name => keeper.is_called(name))))
+    }
+  }
+
   everyone = Resident.all.map(resident => Keeper.resident(resident))
     + guests.map(guest => Keeper.guest(Frozen.of(guest)))
   if names.is_empty() { return everyone }
@@ -111,13 +119,27 @@ pub fn standings(outcomes: [Outcome]) -> List<Standing> {
   }
 
   var rows = players(outcomes).map(keeper => standing_of(keeper, outcomes))
+  prove every keeper: Keeper {
+    rows.any(row => row.keeper == keeper) == has_played(keeper, outcomes)
+  }
+
   rows.sort_by(row => (-row.minutes, -row.wins, row.keeper.seniority()))
   rows
 }
 
 fn players(outcomes: [Outcome]) -> List<Keeper> {
+  claim every keeper: Keeper { result.has(keeper) == has_played(keeper, outcomes) }
+  claim every j in 0..result.size {
+    every i in 0..j { result[i] != result[j] }
+  }
+
   var found = List<Keeper>()
-  for outcome in outcomes {
+  for at, outcome in outcomes {
+    invariant every keeper: Keeper { found.has(keeper) == has_played(keeper, outcomes[..at]) }
+    invariant every j in 0..found.size {
+      every i in 0..j { found[i] != found[j] }
+    }
+
     found.push_unique(outcome.sides.west)
     found.push_unique(outcome.sides.east)
   }
