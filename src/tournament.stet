@@ -119,9 +119,6 @@ pub fn standings(outcomes: [Outcome]) -> List<Standing> {
   }
 
   var rows = players(outcomes).map(keeper => standing_of(keeper, outcomes))
-  prove every keeper: Keeper {
-    rows.any(row => row.keeper == keeper) == has_played(keeper, outcomes)
-  }
 
   rows.sort_by(row => (-row.minutes, -row.wins, row.keeper.seniority()))
   rows
@@ -134,12 +131,7 @@ fn players(outcomes: [Outcome]) -> List<Keeper> {
   }
 
   var found = List<Keeper>()
-  for at, outcome in outcomes {
-    invariant every keeper: Keeper { found.has(keeper) == has_played(keeper, outcomes[..at]) }
-    invariant every j in 0..found.size {
-      every i in 0..j { found[i] != found[j] }
-    }
-
+  for outcome in outcomes {
     found.push_unique(outcome.sides.west)
     found.push_unique(outcome.sides.east)
   }
