@@ -108,7 +108,8 @@ Each of these is proved for every call that returns, as far as the limit that fo
 - A file that's accepted has one to eight guests, numbered from first to last, and nobody plays once
   a file has been refused. Reading its lines, and finding its first mistake, are only tested.
 - If the names on the command line are accepted, just those keepers enter, or everyone if there are
-  none. Matching a name to a keeper, the order of entry, and which names are refused are only tested.
+  none, and at least two of them differ. Matching a name to a keeper, the order of entry, and which
+  names are refused are only tested.
 
 **The results**
 - A half scores five minutes for each frame after dawn in which it's smooth. The two scores never

@@ -13,7 +13,13 @@ pub data BadNames { problem: Text }
 // Those who are named, or else everyone. The seven come first, whatever the order of the names.
 pub fn enter(guests: [Guest], names: [Text]) -> List<Keeper> {
   claim if succeeds {
-    result.size >= 2 and every keeper: Keeper {
+    any a in result {
+      any b in result { a != b }
+    }
+  }
+
+  claim if succeeds {
+    every keeper: Keeper {
       is_known = keeper is :resident(_) or (keeper is :guest(guest) and guests.has(guest))
       result.has(keeper)
         == (is_known and (names.is_empty() or names.any(name => keeper.is_called(name))))
@@ -30,7 +36,7 @@ pub fn enter(guests: [Guest], names: [Text]) -> List<Keeper> {
   }
 
   named = everyone.filter(keeper => names.any(name => keeper.is_called(name)))
-  if named.size < 2 {
+  if named.all(keeper => keeper == named[0]) {
     fail BadNames { problem: "name at least two different keepers" }
   }
 
