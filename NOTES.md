@@ -1,11 +1,10 @@
 # Notes
 
 ## Open questions about the spec
-- Which mistake is first, when a guest has no `always` and also a faulty rule? The keeper's line is
-  earlier, so that's the one reported. But if the words of one of their rules can't be read, as in
-  `alwys:`, that line is reported, since it may be the `always` that they meant.
-- Should `--out` refuse to name the guests' file? The replay replaces any file of its name, and
-  that's still so for this one.
+- Should `against sage` be true against a guest whose only rule is `always: like sage`? The ticket
+  for `against` has it true only against Sage herself. But that guest would then meet other strokes
+  than Sage does, and score differently, which rule 9 forbids. So for now it's true against such a
+  twin too, and likewise for each of the seven. To have it otherwise, rule 9 needs an exception.
 
 ## Rules that must always hold
 1. The planet always totals two, counting a whorl as +1, a parting as -1 and the great cowlick as
@@ -19,8 +18,10 @@
    with the loser sitting beside a real tuft.
 7. The same command always gives the same tournament.
 8. A guest makes exactly the strokes that their rules call for, and never steps off their own half.
+   They follow their first rule whose words are all true, `against` included.
 9. Guests play on equal terms. One whose only rule is `always: like sage` scores just what Sage
    would, and entering a guest changes no other match.
+10. The replay is never saved over the guests' file, however either path is spelled.
 
 ## Other rules
 - A match is one day. If it's level on time, the keeper whose half was smooth last wins.
@@ -41,8 +42,11 @@
   guests after it in their file's order. Pairings are played in that order too.
 - A pass is all of the cowlick going from one half to the other. Of equally close matches, the one
   with the most passes is replayed, and of those the first that was played.
-- The replay replaces any file of its name. If it can't be saved, as to a named pipe, no standings
-  are printed and the exit code is 1. A wrong command line, or only one keeper, exits with 2.
+- The replay replaces any file of its name but the guests'. If it can't be saved, as to a named pipe,
+  no standings are printed and the exit code is 1. A wrong command line, or only one keeper, exits
+  with 2.
+- A symbolic or hard link to the guests' file counts as that file. Saving over it is refused only
+  after the file and the names have been accepted, so a mistake in those is reported first.
 - In the replay, a dotted trail shows the whole of the stroke that's being made. The strip along the
   bottom has a cell for every five minutes, in the color of the keeper who scored them.
 - The winner cheers on their own half, away from the loser, and in front of no tuft. Only five tufts
@@ -53,6 +57,11 @@
   and a rule may repeat a word or have words that are never true together.
 - A habit's characters are Unicode code points, and the spaces inside it are kept. U+FFFE and U+FFFF
   are refused along with the control characters, since no SVG can hold them.
+- A twin has one rule with one move. `against sage` is false against any other guest, even one who
+  has `always: like sage, like sage`, or a rule that's never followed before `always: like sage`.
+- If a guest has no `always` and also a faulty move, their keeper's line is reported, being earlier.
+  But if the words of one of their rules can't be read, as in `alwys:` or `against bob:`, that line is
+  reported, since it may be the `always` that they meant.
 - A rule that follows `always` is reported at its own line, and so is one before the first keeper.
 - A guests' file that isn't UTF-8 is unreadable, and exits with 1. The file is checked before the
   names on the command line are.
