@@ -14,7 +14,7 @@ fn view_of(half: Half, tufts: [Spot], lead: Int = 0, strokes_made: Size = 0) -> 
   })
 
   coat = Coat.with_great_cowlick(vec3(0.0, -1.0, 0.0), vec3(0.0, 0.0, 1.0))
-  View { half, coat, cowlicks: whorls, last_stroke: none, lead, strokes_made }
+  View { half, coat, cowlicks: whorls, last_stroke: none, lead, strokes_made, opponent: none }
 }
 
 // Which of some rules is followed. Each is like another resident, to tell them apart.

@@ -40,6 +40,16 @@ pub table Keeper.seniority(self) -> Int {
 
 pub fn Keeper.is_called(self, name: Str) -> Bool { @title().equals_no_case_ascii(name) }
 
+// Which of the seven an opponent takes this keeper for. A guest whose only rule is
+// `always: like sage` has to score just what Sage would, so nobody may tell the two apart.
+pub fn Keeper.taken_for(self) -> Resident? {
+  match self {
+    :resident(resident) => resident
+    :guest(guest) if guest.rules.is_empty() and guest.always is [:like(resident)] => resident
+    :guest(_) => none
+  }
+}
+
 // What a keeper knows when their turn comes.
 pub data View {
   half: Half,
@@ -48,6 +58,7 @@ pub data View {
   last_stroke: Stroke?,  // The other keeper's, on the other keeper's map.
   strokes_made: Size,    // By this keeper, in this match.
   lead: Int,             // This keeper's minutes so far, less the other's.
+  opponent: Resident?,   // Which of the seven the other keeper is taken for, if any.
 }
 
 pub fn Keeper.choose(self, view: View, edit whim: Rng) -> Stroke {

@@ -1,5 +1,7 @@
 import vectors { vec3 }
 import ./angles
+import ./guests { Rule }
+import ./lineups { guest }
 
 type Tenths = Int where -13 <= it <= 13
 
@@ -10,7 +12,7 @@ fn view_of(half: Half, tufts: [Spot], last_stroke: Stroke? = none) -> View {
   })
 
   coat = Coat.with_great_cowlick(vec3(0.0, -1.0, 0.0), vec3(0.0, 0.0, 1.0))
-  View { half, coat, cowlicks: whorls, last_stroke, strokes_made: 0, lead: 0 }
+  View { half, coat, cowlicks: whorls, last_stroke, strokes_made: 0, lead: 0, opponent: none }
 }
 
 fn choice(keeper: Resident, view: View, seed: Int = 0) -> Stroke {
@@ -118,4 +120,22 @@ fn deepest_tuft_after(stroke: Stroke, view: View) -> F64 {
   for leg in 0..comb.legs_per_stroke { stroke.pull(edit coat, view.half, leg) }
   inward = if view.half == :west { -1.0 } else { 1.0 }
   cowlicks.find(coat.lie()).map(found => found.at.y * inward).max() else panic("there's a cowlick")
+}
+
+test "each of the seven is taken for themselves, and so is their twin" {
+  resident = each(Resident.all)
+  keeper = each(Keeper.resident(resident), Keeper.guest(Frozen.of(guest([:like(resident)]))))
+  expect keeper.taken_for() == resident
+}
+
+test "no other guest is taken for one of the seven" {
+  middle = guests.Place { x: 0, y: 0 }
+  other = each(
+    guest([:like(:sage), :like(:mary)]),
+    guest([:like(:sage), :like(:sage)]),
+    guest([:like(:sage)], [Rule { conditions: [:ahead], moves: [:like(:sage)] }]),
+    guest([:straight(guests.Line { touch: :firm, from: middle, to: middle, is_at_tuft: false })]),
+  )
+
+  expect Keeper.guest(Frozen.of(other)).taken_for() is none
 }

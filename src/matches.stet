@@ -129,6 +129,7 @@ pub fn play(sides: Sides, seed: Int) -> Match {
       last_stroke: strokes.last(),
       strokes_made: turn / 2,
       lead: minutes_smooth(frames, half) - minutes_smooth(frames, half.other()),
+      opponent: sides.on(half.other()).taken_for(),
     }
 
     stroke = choice(sides.on(half), view, seed, turn)
@@ -164,7 +165,7 @@ spec fn follow_strokes(coats: [Coat], strokes: [Stroke]) -> Bool {
 }
 
 // The stroke is the choice of the keeper whose turn it was, who saw the coat as it then lay, its
-// real cowlicks, the stroke before, how many they had made, and the score so far.
+// real cowlicks, the stroke before, how many they had made, the score so far and their opponent.
 spec fn was_chosen(
   turn: Int,
   sides: Sides,
@@ -181,7 +182,8 @@ spec fn was_chosen(
   scored = frames[1..turn * legs_per_stroke + 1]
   lead = 5 * scored.count(frame => frame.is_smooth(half))
     - 5 * scored.count(frame => frame.is_smooth(half.other()))
-  view = View { half, coat, cowlicks: found, last_stroke, strokes_made: turn / 2, lead }
+  opponent = (if turn % 2 == 0 { sides.east } else { sides.west }).taken_for()
+  view = View { half, coat, cowlicks: found, last_stroke, strokes_made: turn / 2, lead, opponent }
   identical(stroke, choice(keeper, view, seed, turn))
 }
 
