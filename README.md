@@ -47,6 +47,12 @@ the stroke begins. Their last rule, and no other, is `always`, alone.
 |-|-|
 | `smooth`, `tufted` | their own half has no cowlick, or has one |
 | `ahead`, `behind` | they have more minutes in this match so far, or fewer. When level, neither is |
+| `against NAME` | their opponent in this match is NAME, on either side. NAME is one of the seven, in any case, and needn't be entered |
+
+Words go in any order, as in `behind against sage` or `against sage smooth`. A rule that's against
+two different keepers is accepted, and never followed. A guest whose only rule is `always: like sage`
+scores just what Sage would, so `against sage` is true against them too, and likewise for each of
+the seven.
 
 **What.** A rule lists one or more moves, with commas between them. A guest's first stroke of the
 match takes the first move, their second the second, and so round, counting all their strokes,

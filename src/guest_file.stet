@@ -102,9 +102,36 @@ fn rules_in(entries: [Entry]) -> (List<Rule>, Moves)? {
 }
 
 fn conditions_in(rule: Entry) -> List<Condition>? {
-  if rule.words.is_empty() or rule.after_colon is none { return none }
-  conditions = rule.words.filter_map(word => Condition.from_name(word))
-  if conditions.size == rule.words.size { conditions } else { none }
+  if rule.words.is_empty() or rule.after_colon is none or rule.words.has("always") { return none }
+  read_words(rule) catch _ { return none }
+}
+
+// Fails at the first word that can't be read. `always` can be, but sets no condition.
+fn read_words(rule: Entry) -> List<Condition> {
+  var conditions = List<Condition>(), at = 0
+  while rule.words.get(at) is some(word) {
+    match word {
+      "smooth" => conditions.push(:smooth)
+      "tufted" => conditions.push(:tufted)
+      "ahead" => conditions.push(:ahead)
+      "behind" => conditions.push(:behind)
+      "against" => {
+        at += 1
+        conditions.push(:against(rival(rule.words.get(at), rule)))
+      }
+      "always" => {}
+      else => fail rule.mistake("`{word}` isn't smooth, tufted, ahead, behind, against or always")
+    }
+
+    at += 1
+  }
+
+  conditions
+}
+
+fn rival(next_word: Str?, rule: Entry) -> Resident {
+  name = next_word else fail rule.mistake("`against` needs the name of one of the seven")
+  resident_named(name) else fail rule.mistake("`against` takes one of the seven, and not `{name}`")
 }
 
 // A rule that has no conditions has to be `always`, alone.
@@ -113,11 +140,7 @@ fn always_in(rule: Entry) -> Moves {
     fail rule.mistake("expected a rule, as in `always: like sage`")
   }
 
-  if rule.words.first_where(word => word != "always" and Condition.from_name(word) is none)
-      is some(word) {
-    fail rule.mistake("`{word}` isn't smooth, tufted, ahead, behind or always")
-  }
-
+  _ = read_words(rule)
   if rule.words.size > 1 { fail rule.mistake("`always` has to stand alone") }
   moves_in(rule)
 }

@@ -32,6 +32,18 @@ test "indents, spaces, line endings and the case of a name after `like` don't ma
   expect parse(loose) == parse(nora)
 }
 
+test "`against` goes anywhere among the words, and takes a name in any case" {
+  (words, conditions): (Str, List<Condition>) = each(
+    ("against echo", [:against(:echo)]),
+    ("behind against SAGE", [:behind, :against(:sage)]),
+    ("against \t Sage smooth ", [:against(:sage), :smooth]),
+    ("against chase ahead against mary", [:against(:chase), :ahead, :against(:mary)]),
+  )
+
+  expect parse("keeper Bo: is fine\n{words}: like wisp\nalways: like sage")[0].rules
+    == [Rule { conditions, moves: [:like(:wisp)] }]
+}
+
 test "a habit is kept as written, and is measured in characters" {
   habit = each("x", "a:  b, #1 <&>", "é".repeat(45), "🙂".repeat(45))
   expect parse("keeper Abcdefghij: {habit}\nalways: like sage")[0].habit == habit
@@ -58,11 +70,15 @@ fn written(moves: [Move]) -> Text {
     .join(", ")
 }
 
+fn spelled(word: Condition) -> Text {
+  if word is :against(rival) { "against {rival}" } else { "{word}" }
+}
+
 test "any rules read back as they were written" (drawn: List<Rule>, always: Moves) {
   rules = drawn.filter(rule => not rule.conditions.is_empty())
   var file = "keeper Ann: is fine\n"
   for rule in rules {
-    file.add("{rule.conditions.map(word => word.name).join(" ")}: {written(rule.moves)}\n")
+    file.add("{rule.conditions.map(word => spelled(word)).join(" ")}: {written(rule.moves)}\n")
   }
 
   expect parse("{file}always: {written(always)}")
@@ -102,7 +118,7 @@ test fault_in {
   "ahead like sage"                           => "3: expected a rule, as in `always: like sage`"
   "ahead"                                     => "3: expected a rule, as in `always: like sage`"
   ": like sage"                               => "3: expected a rule, as in `always: like sage`"
-  "Ahead: like sage"                          => "3: `Ahead` isn't smooth, tufted, ahead, behind or always"
+  "Ahead: like sage"                          => "3: `Ahead` isn't smooth, tufted, ahead, behind, against or always"
   "ahead always: like sage"                   => "3: `always` has to stand alone"
   "always always: like sage"                  => "3: `always` has to stand alone"
   "ahead: like Bo"                            => "3: `like` takes one of the seven, and not `Bo`"
@@ -111,6 +127,19 @@ test fault_in {
   "ahead: firm 0.5 0 to 0 0"                  => "3: `0.5` isn't a whole number from -100 to 100"
   "ahead: firm 0 0 to 0 18446744073709551616" => "3: `18446744073709551616` isn't a whole number from -100 to 100"
   "always: like echo"                         => "4: `always` has to be a guest's last rule, so only a keeper can follow it"
+}
+
+test "`against` needs one of the seven, and can't go with `always`" {
+  stranger = each("Bo", "smooth", "always", "against", "sage,")
+  (words, problem) = each(
+    (each("against", "tufted against"), "`against` needs the name of one of the seven"),
+    ("against {stranger} echo", "`against` takes one of the seven, and not `{stranger}`"),
+    (each("always against sage", "against sage always"), "`always` has to stand alone"),
+    ("against sage echo", "`echo` isn't smooth, tufted, ahead, behind, against or always"),
+    ("Against sage", "`Against` isn't smooth, tufted, ahead, behind, against or always"),
+  )
+
+  expect fault_in("{words}: like wisp") == "3: {problem}"
 }
 
 test "a move has to be whole, with nothing after it" {
@@ -133,13 +162,15 @@ test "no move can be left out" {
 }
 
 test refusal {
-  ""                                 => "1: the file has no guests"
-  "\n# Nobody yet.\n\n"              => "1: the file has no guests"
+  ""                                        => "1: the file has no guests"
+  "\n# Nobody yet.\n\n"                     => "1: the file has no guests"
   "\nalways: like sage\n{guests_named("Ann")}" => "2: expected `keeper NAME: HABIT`"
-  guests_named("a b c d e f g h i")  => "17: there can be at most 8 guests"
-  "\nkeeper Bo: has no rules"        => "2: Bo needs a last rule, `always`"
+  guests_named("a b c d e f g h i")         => "17: there can be at most 8 guests"
+  "\nkeeper Bo: has no rules"               => "2: Bo needs a last rule, `always`"
   "keeper Bo: x\nahead: like echo\nkeeper 9: x" => "1: Bo needs a last rule, `always`"
-  "keeper Bo: x\nahead: like nobody" => "1: Bo needs a last rule, `always`"
-  "keeper Bo: x\nalwys: like echo"   => "2: `alwys` isn't smooth, tufted, ahead, behind or always"
+  "keeper Bo: x\nahead: like nobody"        => "1: Bo needs a last rule, `always`"
+  "keeper Bo: x\nagainst sage: like nobody" => "1: Bo needs a last rule, `always`"
+  "keeper Bo: x\nagainst Al: like echo"     => "2: `against` takes one of the seven, and not `Al`"
+  "keeper Bo: x\nalwys: like echo"          => "2: `alwys` isn't smooth, tufted, ahead, behind, against or always"
   "keeper Bo: x\nahead: like Al\nalwys: like echo" => "2: `like` takes one of the seven, and not `Al`"
 }

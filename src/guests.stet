@@ -27,7 +27,7 @@ pub fn can_be_shown(text: Str) -> Bool {
 }
 
 pub data Rule { conditions: List<Condition>, moves: Moves }
-pub type Condition = smooth | tufted | ahead | behind
+pub type Condition = smooth | tufted | ahead | behind | against(Resident)
 
 pub type Moves = List<Move> where it.size > 0
 pub type Move = straight(Line) | like(Resident)
@@ -73,6 +73,7 @@ spec fn applies(rule: Rule, view: View) -> Bool {
       or (word == :tufted and has_tuft)
       or (word == :ahead and view.lead > 0)
       or (word == :behind and view.lead < 0)
+      or (word is :against(rival) and view.opponent == rival)
   }
 }
 
@@ -82,6 +83,7 @@ fn holds(condition: Condition, view: View) -> Bool {
     :tufted => not cowlicks.is_smooth(view.cowlicks, view.half)
     :ahead => view.lead > 0
     :behind => view.lead < 0
+    :against(rival) => view.opponent == rival
   }
 }
 

@@ -80,6 +80,8 @@ fn called_for(who: Guest, played: Match, turn: Int) -> (Touch, List<(F64, F64)>)
   ]
   if my_time > their_time { truths.push(:ahead) }
   if my_time < their_time { truths.push(:behind) }
+  them = if turn % 2 == 0 { played.sides.east } else { played.sides.west }
+  if them is :resident(name) { truths.push(:against(name)) }
 
   var moves = copy who.always
   for rule in reverse who.rules {
@@ -103,6 +105,10 @@ fn called_for(who: Guest, played: Match, turn: Int) -> (Touch, List<(F64, F64)>)
 fn planner(seed: Int) -> Guest {
   var rng = random.new(seed), rules = List<Rule>()
   words: List<List<Condition>> = [
+    [:against(:chase), :against(:mary)],
+    [:behind, :against(:esther)],
+    [:against(:mary), :smooth],
+    [:against(:chase)],
     [:ahead, :smooth],
     [:tufted, :behind],
     [:behind],
@@ -113,7 +119,7 @@ fn planner(seed: Int) -> Guest {
     rules.push(Rule { conditions, moves: lines(i + 1, edit rng) })
   }
 
-  guest(lines(7, edit rng), rules)
+  guest(lines(11, edit rng), rules)
 }
 
 fn lines(count: Int, edit rng: Rng) -> Moves {
@@ -124,6 +130,17 @@ fn lines(count: Int, edit rng: Rng) -> Moves {
   })
 }
 
+fn expect_as_called_for(who: Guest, played: Match, turn: Int) {
+  stroke = played.strokes[turn]
+  (touch, path) = called_for(who, played, turn) else panic("they only have lines")
+  expect stroke.touch == touch
+  for i, (x, y) in path {
+    expect (stroke.path[i] * 100.0 - vec2(x, y)).length() < 1e-9
+    half = Half.all[turn % 2]
+    expect globe.half_at(half.to_globe(stroke.path[i])) == half
+  }
+}
+
 test "two guests make just the strokes that their rules call for, on their own halves" {
   seed = each(1..=6)
   players = [planner(seed), planner(-seed)]
@@ -131,15 +148,16 @@ test "two guests make just the strokes that their rules call for, on their own h
     Sides { west: :guest(Frozen.of(players[0])), east: :guest(Frozen.of(players[1])) },
     seed,
   )
-  for turn, stroke in played.strokes {
-    (touch, path) = called_for(players[turn % 2], played, turn) else panic("they only have lines")
-    expect stroke.touch == touch
-    for i, (x, y) in path {
-      expect (stroke.path[i] * 100.0 - vec2(x, y)).length() < 1e-9
-      half = Half.all[turn % 2]
-      expect globe.half_at(half.to_globe(stroke.path[i])) == half
-    }
-  }
+  for turn in 0..played.strokes.size { expect_as_called_for(players[turn % 2], played, turn) }
+}
+
+test "a guest does so against each of the seven too, from either side" {
+  rival = each(Resident.all)
+  who = planner(Int(rival))
+  (me, them) = (Keeper.guest(Frozen.of(who)), Keeper.resident(rival))
+  (first, sides) = each((0, Sides { west: me, east: them }), (1, Sides { west: them, east: me }))
+  played = matches.play(sides, 2)
+  for turn in first..played.strokes.size by 2 { expect_as_called_for(who, played, turn) }
 }
 
 test "a guest who's always like a resident plays that resident's very match, from either side" {
@@ -151,5 +169,19 @@ test "a guest who's always like a resident plays that resident's very match, fro
   )
 
   (expected, played) = (matches.play(real, 3), matches.play(sides, 3))
+  expect played.strokes == expected.strokes and played.frames == expected.frames
+}
+
+test "so does a twin whose opponent has a plan for that resident" {
+  resident = each(Resident.all)
+  (real, twin) = (Keeper.resident(resident), Keeper.guest(Frozen.of(guest([:like(resident)]))))
+  plan = Rule { conditions: [:against(resident)], moves: [:like(:doodle)] }
+  rival = Keeper.guest(Frozen.of(guest([:like(:esther)], [plan])))
+  (with_real, with_twin) = each(
+    (Sides { west: real, east: rival }, Sides { west: twin, east: rival }),
+    (Sides { west: rival, east: real }, Sides { west: rival, east: twin }),
+  )
+
+  (expected, played) = (matches.play(with_real, 3), matches.play(with_twin, 3))
   expect played.strokes == expected.strokes and played.frames == expected.frames
 }
