@@ -233,6 +233,182 @@ test "a guest counts all of their strokes, whichever rules made them" with scena
   })
 }
 
+test "a guest keeps a trick for Echo" with scenarios {
+  with_tool(() => {
+    write_file(
+      "guests.txt",
+      """
+        keeper Nora: has a plan for Echo
+          against echo: like mary
+          always: firm -80 -60 to 60 60
+        """,
+    )
+
+    expect run_command("--guests guests.txt nora echo sage") == CommandResult {
+      stdout: """
+        Minutes smooth, west-east. A star marks the winner.
+        West \\ East  Nora      Sage      Echo
+        Nora         -         310-320*  *330-305
+        Sage         240-405*  -         *415-255
+        Echo         245-400*  220-440*  -
+
+        Standings after 6 matches
+           Keeper   Smooth  Won  Lost  Habit
+        1  Nora    24h 05m    3     1  has a plan for Echo
+        2  Sage    23h 35m    3     1  thinks of three strokes, and makes the best
+        3  Echo    17h 05m    0     4  copies the last stroke
+
+        The closest match was Nora (west) against Sage (east).
+        Sage won by 10 minutes, after 24 passes of the cowlick.
+        Its replay is in cowlick.svg.
+
+        """,
+    }
+  })
+}
+
+test "`against` goes with other words, and moves still go round by all strokes" with scenarios {
+  with_tool(() => {
+    write_file(
+      "guests.txt",
+      """
+        keeper Ida: saves her best for Sage
+          behind against SAGE: firm 0 -60 to 0 60, like chase
+          against   Sage smooth : light -40 0 to 40 0 at tuft, firm -60 0 to 60 0, like sage
+          tufted: firm -70 40 to 70 40
+          against esther: like doodle
+          always: like wisp, like esther
+        """,
+    )
+
+    expect run_command("--guests guests.txt --seed 5 ida sage esther") == CommandResult {
+      stdout: """
+        Minutes smooth, west-east. A star marks the winner.
+        West \\ East  Sage      Ida       Esther
+        Sage         -         *370-330  320-355*
+        Ida          255-380*  -         235-385*
+        Esther       165-460*  205-395*  -
+
+        Standings after 6 matches
+           Keeper   Smooth  Won  Lost  Habit
+        1  Sage    25h 30m    3     1  thinks of three strokes, and makes the best
+        2  Ida     20h 15m    1     3  saves her best for Sage
+        3  Esther  18h 30m    2     2  always brushes east
+
+        The closest match was Sage (west) against Esther (east).
+        Esther won by 35 minutes, after 25 passes of the cowlick.
+        Its replay is in cowlick.svg.
+
+        """,
+    }
+  })
+}
+
+test "a rule against someone who's absent, or against two, is never followed" with scenarios {
+  with_tool(() => {
+    write_file(
+      "guests.txt",
+      """
+        keeper Otto: waits for rivals who never come
+          against doodle: firm 0 0 to 0 0
+          against chase against mary: like wisp
+          against mary against Mary: firm -80 -60 to 60 60
+          always: firm 0 -60 to 0 60
+
+        keeper Bea: keeps an eye on Chase
+          ahead against chase: light 0 0 to 50 0
+          against chase: firm -60 0 to 60 0
+          always: firm 50 50 to -50 -20, firm -30 60 to 10 -60
+        """,
+    )
+
+    expect run_command("--guests guests.txt --seed 2 otto bea chase mary") == CommandResult {
+      stdout: """
+        Minutes smooth, west-east. A star marks the winner.
+        West \\ East  Otto      Bea       Mary      Chase
+        Otto         -         305-345*  *400-260  *515-125
+        Bea          305-330*  -         *460-190  305-305*
+        Mary         195-475*  70-610*   -         *320-160
+        Chase        95-510*   *290-290  80-355*   -
+
+        Standings after 12 matches
+           Keeper   Smooth  Won  Lost  Habit
+        1  Otto    42h 15m    5     1  waits for rivals who never come
+        2  Bea     38h 35m    3     3  keeps an eye on Chase
+        3  Mary    23h 10m    2     4  combs the last stroke backward
+        4  Chase   17h 35m    2     4  chases the nearest tuft
+
+        The closest match was Bea (west) against Chase (east).
+        They tied on 5h 05m, and Chase won for being smooth last, after 12 passes of the cowlick.
+        Its replay is in cowlick.svg.
+
+        """,
+    }
+  })
+}
+
+test "a twin scores as Sage does, even where a guest has a plan for Sage" with scenarios {
+  with_tool(() => {
+    write_file(
+      "guests.txt",
+      """
+        keeper Twin: does whatever Sage would
+          always: like sage
+        keeper Ida: gives up when she sees Sage
+          against sage: like wisp
+          always: firm 0 -60 to 0 60
+        """,
+    )
+
+    with_sage = run_command("--guests guests.txt ida sage")
+    with_twin = run_command("--guests guests.txt ida twin")
+    expect with_sage.exit_code == 0 and with_twin.exit_code == 0
+    expect with_twin.stdout.lines()[..4].join("\n").replace("Twin", "Sage")
+      == with_sage.stdout.lines()[..4].join("\n")
+  })
+}
+
+test "a faulty `against` is refused like any other mistake" with scenarios {
+  with_tool(() => {
+    (file, message) = each(
+      (
+        """
+          keeper Ann: combs north
+            always: firm 0 -60 to 0 60
+          keeper Bo: watches Ann
+            against ann: like echo
+            always: like sage, like mary
+          """,
+        "4: `against` takes one of the seven, and not `ann`",
+      ),
+      (
+        """
+          keeper Ann: forgets who
+            against wisp: like chase
+            tufted against: like echo
+            always: firm 0 -60 to 0 60
+          """,
+        "3: `against` needs the name of one of the seven",
+      ),
+      (
+        """
+          # Ann's plans
+          keeper Ann: only has eyes for Sage
+            against echo: like mary
+            always against sage: like esther
+            always: like wisp
+          """,
+        "4: `always` has to stand alone",
+      ),
+    )
+
+    write_file("guests.txt", file)
+    expect run_command("--guests guests.txt")
+      == CommandResult { exit_code: 2, stderr: "cowlick: guests.txt:{message}\n" }
+    expect read_file("cowlick.svg") is none
+  })
+}
+
 test "a file with a mistake is refused whole, whoever is entered" with scenarios {
   with_tool(() => {
     (rest, message) = each(
