@@ -67,7 +67,9 @@ whichever rules made them.
 - `like NAME`, for one of the seven, is the very stroke that keeper would make in the guest's place.
 
 A file with a mistake is refused whole, with exit code 2 and a message that gives `FILE:LINE` for the
-first one. A file that can't be read exits with 1. In the replay, guests wear top hats.
+first one. A file that can't be read exits with 1. If the replay would be saved over the guests' file,
+however its path is spelled, the command is refused with exit code 2, and the file is left as it is.
+In the replay, guests wear top hats.
 
 ## The game
 The planet has 812 hairs, at the corners of 1,620 triangular patches. If the hair makes a full turn

@@ -57,11 +57,22 @@ fn main() -> u8 {
     return cli.report(cli.invalid("cowlick", system.unquoted_line(e.problem)))
   }
 
+  out: Path = options.out?.path() else "cowlick.svg"
+  if options.guests is some(file) {
+    is_guests_file = io.is_same_file(file.path(), out) catch e {
+      return io.report(1, "cowlick: {e}")
+    }
+
+    if is_guests_file {
+      problem = "the replay would be saved over the guests' file, so choose another --out"
+      return io.report(2, system.unquoted_line("cowlick: {file.text()}: {problem}"))
+    }
+  }
+
   outcomes = tournament.play_all(entrants, options.seed)
 
   // A match is settled by its sides and the seed, so playing it again gives the same strokes.
   closest = matches.play(tournament.closest(outcomes).sides, options.seed)
-  out: Path = options.out?.path() else "cowlick.svg"
   io.save(out, replay.draw(closest)) catch e { return io.report(1, "cowlick: {e}") }
 
   io.write_stdout("{report.tournament_report(outcomes)}Its replay is in {out}.\n") catch e {

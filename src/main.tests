@@ -433,6 +433,48 @@ test "a file with a mistake is refused whole, whoever is entered" with scenarios
   })
 }
 
+const ann = "keeper Ann: combs north\n  always: firm 0 -60 to 0 60\n"
+
+test "the replay isn't saved over the guests' file" with scenarios {
+  with_tool(() => {
+    (file, options) = each(
+      ("guests.txt", "--out guests.txt"),
+      ("guests.txt", "--out ./guests.txt"),
+      ("./guests.txt", "-o guests.txt"),
+      ("cowlick.svg", ""),
+    )
+
+    write_file(file.trim_prefix("./"), ann)
+    problem = "the replay would be saved over the guests' file, so choose another --out"
+    expect run_command("--guests {file} {options} ann sage")
+      == CommandResult { exit_code: 2, stderr: "cowlick: {file}: {problem}\n" }
+    expect read_file(file.trim_prefix("./")) == ann
+  })
+}
+
+test "a copy of the guests' file is replaced like any other" with scenarios {
+  with_tool(() => {
+    write_file("guests.txt", ann)
+    write_file("copy.txt", ann)
+    expect run_command("--guests guests.txt --out copy.txt ann echo").exit_code == 0
+    expect (read_file("copy.txt") else "").starts_with("<svg ") and read_file("guests.txt") == ann
+  })
+}
+
+test "a mistake in the file or the names comes before one in --out" with scenarios {
+  with_tool(() => {
+    (file, names, message) = each(
+      ("", "ann sage", "guests.txt:1: the file has no guests"),
+      (ann, "ann", "name at least two different keepers (see --help)"),
+    )
+
+    write_file("guests.txt", file)
+    expect run_command("--guests guests.txt --out guests.txt {names}")
+      == CommandResult { exit_code: 2, stderr: "cowlick: {message}\n" }
+    expect read_file("guests.txt") == file
+  })
+}
+
 test "a file of guests that can't be read is an error" with scenarios {
   with_tool(() => {
     latin_1: List<u8> = ['#', 0xe9]
