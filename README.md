@@ -97,8 +97,9 @@ Each of these is proved for every call that returns, as far as the limit that fo
 - The morning's hair depends on the seed alone, and shows just the great cowlick, in the west. That's
   checked on every run, and a morning that fails is drawn again. That one is found is only tested.
 - The keepers take turns, west first. Each recorded stroke is what that turn's keeper chose, given
-  the hair as it then lay, its cowlicks, the stroke before, how many strokes they had made and the
-  score so far. The habits of the seven are only tested.
+  the hair as it then lay, its cowlicks, the stroke before, how many strokes they had made, the
+  score so far and which of the seven their opponent is taken for. The habits of the seven are only
+  tested.
 - Each frame shows the hair of the frame before, after the next leg of the recorded stroke on that
   keeper's half, and holds just the cowlicks that are found from it. What a leg does to the hair,
   including where the comb lands and how the hair settles, is only tested.
@@ -109,12 +110,17 @@ Each of these is proved for every call that returns, as far as the limit that fo
 - A guest's move comes from their first rule whose words are all true, or else from `always`, and
   goes round that rule's list by the count of all their strokes. Turning a `firm` or `light` move
   into five steps, and that a leg that goes nowhere turns no hair, are only tested.
-- A guest whose only rule is `always: like NAME` makes the very stroke that NAME would, in any
-  position. That whole matches then come out alike is only tested.
+- `against NAME` is true just when the keeper on the other half is NAME, or a guest whose only rule
+  is `always: like NAME`.
+- Such a guest makes the very stroke that NAME would, in any position, and their opponent takes them
+  for NAME. That whole matches then come out alike is only tested.
 - Each match's result depends on its two keepers and the seed alone, so entering a guest changes no
   other match.
 - A file that's accepted has one to eight guests, numbered from first to last, and nobody plays once
   a file has been refused. Reading its lines, and finding its first mistake, are only tested.
+- Once a guests' file has been read, the replay is only saved to a path that was found not to lead
+  to that file. That this sees through links and other spellings, the refusal's exit code and
+  message, and that other paths aren't refused, are only tested.
 - If the names on the command line are accepted, just those keepers enter, or everyone if there are
   none, and at least two of them differ. Matching a name to a keeper, the order of entry, and which
   names are refused are only tested.

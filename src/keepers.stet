@@ -6,7 +6,7 @@ import ./coat { Coat }
 import ./comb { Stroke }
 import ./cowlicks { Cowlick }
 import ./globe { Half, Spot }
-import ./guests { Guest }
+import ./guests { Guest, Move }
 
 // The seven who live on the planet.
 pub table Resident | title: Str | habit: Str {
@@ -43,6 +43,11 @@ pub fn Keeper.is_called(self, name: Str) -> Bool { @title().equals_no_case_ascii
 // Which of the seven an opponent takes this keeper for. A guest whose only rule is
 // `always: like sage` has to score just what Sage would, so nobody may tell the two apart.
 pub fn Keeper.taken_for(self) -> Resident? {
+  claim every one: Resident {
+    is_twin = self is :guest(guest) and guest.rules.is_empty() and guest.always == [Move.like(one)]
+    (result == one) == (self == :resident(one) or is_twin)
+  }
+
   match self {
     :resident(resident) => resident
     :guest(guest) if guest.rules.is_empty() and guest.always is [:like(resident)] => resident

@@ -44,6 +44,11 @@ fn main() -> u8 {
   // Nobody plays, and so nothing is reported or saved, once the guests' file has been refused.
   claim before tournament.play_all(_, _) { not guest_file.parse failed _ }
 
+  // Where guests were read, nothing is saved until its path has been found not to be their file.
+  claim before io.save(saved, _) {
+    every io.read_text(read_from) returned _ { io.is_same_file(read_from, saved) returned false }
+  }
+
   options = cli.read<Options>("cowlick") catch e { return cli.report(e) }
   var guests = List<Guest>()
   if options.guests is some(file) {

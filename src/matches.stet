@@ -81,7 +81,8 @@ fn choice(keeper: Keeper, view: View, seed: Int, turn: Int) -> Stroke {
   keeper.choose(view, edit whim)
 }
 
-// Wherever they stand, a guest whose only rule is `always: like sage` makes Sage's very stroke.
+// Wherever they stand, a guest whose only rule is `always: like sage` makes Sage's very stroke, and
+// their opponent can't tell them from her.
 pub proof fn twins_choose_alike(
   twin: Frozen<Guest>,
   resident: Resident,
@@ -95,6 +96,8 @@ pub proof fn twins_choose_alike(
       and choice(:resident(resident), view, seed, turn) returns real {
     identical(copied, real)
   }
+
+  claim Keeper.guest(twin).taken_for() == Keeper.resident(resident).taken_for()
 }
 
 pub fn play(sides: Sides, seed: Int) -> Match {
