@@ -78,73 +78,76 @@ together are the great cowlick (+2). A match has 36 strokes, from 06:00 to 18:00
 minutes a half with no cowlick on it earns those minutes. NOTES.md has the finer rules.
 
 ## What's proved, and what's only tested
-Each of these is proved for every call that returns, as far as the limit that follows it.
+These rules are proved, apart from what's marked as only tested. It isn't proved that the program
+always finishes, or that it never crashes.
 
 **The cowlicks**
+
+The geometry under these rules is only tested: where the patches lie, which way a hair points, how
+north differs from one hair to the next, and distances and midpoints on the ball.
 - However the hair lies, the cowlicks total two, and the two halves are never smooth at once.
-- A patch's count is how far the three hairs at its corners turn on a walk around it, to within a
-  degree, and it's never more than one turn either way. That walk allows for how compasses differ
-  along each seam. Those allowances, where the patches lie, and reading a hair's direction as a
-  compass heading are only tested.
-- Each patch that winds is under exactly one cowlick, and no other patch is under any. A whorl or a
-  parting has its patch's kind, half and place. The great cowlick stands between two whorls on one
-  half that are within 36 degrees. Two such whorls are only left apart if one of them has gathered
-  with another that's at least as near. Measuring that distance, and finding the point between, are
-  only tested.
-- A half is called smooth exactly when none of its patches winds.
+- A patch counts +1, -1 or 0, which is how many full turns its three hairs make on a walk around it.
+- Each patch that counts +1 or -1 belongs to exactly one cowlick, and no other patch belongs to any.
+  A half is smooth exactly when it has no such patch.
+- A whorl stands on a patch of +1, and a parting on one of -1. The great cowlick stands midway between
+  two whorls that are on one half and within 36 degrees. Two such whorls stay apart only if one has
+  gathered with another that's at least as near.
 
 **A match**
-- The morning's hair depends on the seed alone, and shows just the great cowlick, in the west. That's
+- The morning's hair depends on the seed alone, and has just the great cowlick, in the west. That's
   checked on every run, and a morning that fails is drawn again. That one is found is only tested.
-- The keepers take turns, west first. Each recorded stroke is what that turn's keeper chose, given
-  the hair as it then lay, its cowlicks, the stroke before, how many strokes they had made, the
-  score so far and which of the seven their opponent is taken for. The habits of the seven are only
-  tested.
-- Each frame shows the hair of the frame before, after the next leg of the recorded stroke on that
-  keeper's half, and holds just the cowlicks that are found from it. What a leg does to the hair,
-  including where the comb lands and how the hair settles, is only tested.
+- The keepers take turns, west first, and each recorded stroke is the one that its keeper chose. They
+  choose from the true state of the match: the hair, its cowlicks, the last stroke, how many strokes
+  they've made, the score and their opponent. The habits of the seven are only tested.
+- The hair that's scored changes only by the recorded strokes, one leg at a time, and its cowlicks are
+  found afresh after each leg. What a leg does to the hair, including where the comb lands and how
+  the hair settles, is only tested.
 - Each of a stroke's five steps is inside the rim of its keeper's map. That the rim is the border of
   their half is only tested.
 
 **Guests**
-- A guest's move comes from their first rule whose words are all true, or else from `always`, and
-  goes round that rule's list by the count of all their strokes. Turning a `firm` or `light` move
-  into five steps, and that a leg that goes nowhere turns no hair, are only tested.
-- `against NAME` is true just when the keeper on the other half is NAME, or a guest whose only rule
-  is `always: like NAME`.
-- Such a guest makes the very stroke that NAME would, in any position, and their opponent takes them
-  for NAME. That whole matches then come out alike is only tested.
-- Each match's result depends on its two keepers and the seed alone, so entering a guest changes no
-  other match.
-- A file that's accepted has one to eight guests, numbered from first to last, and nobody plays once
-  a file has been refused. Reading its lines, and finding its first mistake, are only tested.
-- Once a guests' file has been read, the replay is only saved to a path that was found not to lead
-  to that file. That this sees through links and other spellings, the refusal's exit code and
-  message, and that other paths aren't refused, are only tested.
-- If the names on the command line are accepted, just those keepers enter, or everyone if there are
-  none, and at least two of them differ. Matching a name to a keeper, the order of entry, and which
-  names are refused are only tested.
+
+Reading the file is only tested: that a good one is accepted, that its rules are read as they were
+written, and that a bad one is refused at its first mistake.
+- A guest's move comes from their first rule whose words are all true, or else from `always`. That
+  rule's moves go round by the count of all the guest's strokes. Turning the move into a stroke is
+  only tested, whether it's `firm`, `light` or `like`, except for a twin.
+- A twin is a guest whose only rule is `always: like NAME`. They make the very stroke that NAME would
+  in their place. That whole matches then come out alike is only tested.
+- `against NAME` is true exactly when the opponent is NAME, or a twin of NAME.
+- A match's result depends on its two keepers and the seed alone, so entering a guest changes no
+  other match. It isn't proved that a guest plays the same when their place in the file changes.
+- A file that's accepted has one to eight guests. Once a mistake is found in it, nobody plays.
+- The replay is saved only after a check has said that its path isn't the guests' file. That the check
+  is right, through links and other spellings, is only tested, as are the exit code and the message.
+  If `--guests` is given twice, only the last file is read or protected.
 
 **The results**
-- A half scores five minutes for each frame after dawn in which it's smooth. The two scores never
-  add up to more than the day, the winner never has less than the loser, and a tie goes to the half
-  that was smooth last. Counting the passes is only tested.
-- Every two entrants play exactly once from each side, all with the same seed.
-- The standings have one row for each keeper who played, with all of their minutes, wins and losses.
-  They go by time, then by wins, and then by the keepers' seniority. That this is the order of the
-  table of the seven, and then of the guests' file, is only tested.
-- No match has a smaller margin than the one that's picked as the closest. Among equals, it's the
-  first with the most passes.
-- The report is made from the one tournament that's played, and the replay that's saved is drawn
-  from a match with the sides and the result of its closest. That they're printed and saved at all,
-  and reading the command line, are only tested.
-- The tuft that's picked for the ending is one of dusk's cowlicks, and no other is further toward
-  the middle of the loser's half. Measuring that is only tested.
 
-Checked as the program is built: each patch has three seams that go round it, each seam is a side of
-both its patches, and east winds twice in all over the bare planet. The proofs about the cowlicks
-rest on those. The compiler also checks that the program never reads the clock or the machine's
-randomness. Checked at run time: someone was smooth at some time, and a keeper aims at a finite spot.
+Reading the command line is only tested, and so is handing its seed, guests and entrants to the
+tournament.
+- If the names are accepted, just those keepers enter, or everyone if no names are given. At least two
+  different keepers enter. Matching a name to a keeper, the order of entry, and which names are
+  refused are only tested.
+- Every two entrants play exactly once from each side, all with the same seed.
+- A half scores five minutes for each leg that ends with it smooth. The two scores never add up to
+  more than the day, the winner never has less than the loser, and a tie goes to the half that was
+  smooth last.
+- The standings have one row for each keeper who played, with all of their minutes, wins and losses.
+  They go by time, and then by wins. That keepers who are still level go in the order of the table of
+  the seven, and then of the guests' file, is only tested.
+- The closest match has the smallest margin. Among equals, it's the first with the most passes of the
+  cowlick. Counting the passes is only tested.
+- The standings and the replay come from the same tournament, and the match that's replayed has the
+  same sides and result as its closest. That they're printed and saved at all is only tested.
+- The tuft that's picked for the loser to sit beside is the cowlick nearest the middle of their half
+  at dusk. Measuring how near is only tested.
+
+The proofs about the cowlicks rest on checks that run as the program is built: that the patches fit
+edge to edge into a closed ball, and that the direction east makes two full turns in all over it. The
+compiler also checks that the program never reads the clock or the machine's randomness. Two things
+are checked in every match: that a half was smooth at some time, and that no keeper aims absurdly far
+off their map.
 
 Also only tested: that the same command gives the same bytes, and all of the printing and drawing.
 The tests in src/ compare the trail, the keepers, the combs, the dashes and the tufts with a real
