@@ -452,6 +452,23 @@ test "the replay isn't saved over the guests' file" with scenarios {
   })
 }
 
+fn not_a_replay(name: Str) -> CommandResult {
+  problem = "it isn't a replay, so it won't be replaced: choose another --out"
+  CommandResult { exit_code: 2, stderr: "cowlick: {name}: {problem}\n" }
+}
+
+test "neither --out in place of --guests nor the default name destroys a file" with scenarios {
+  with_tool(() => {
+    drawing = "<svg xmlns='http://www.w3.org/2000/svg'><title>My own drawing</title></svg>\n"
+    (options, name, contents) =
+      each(("--out guests.txt", "guests.txt", ann), ("", "cowlick.svg", drawing))
+
+    write_file(name, contents)
+    expect run_command("{options} echo mary") == not_a_replay(name)
+    expect read_file(name) == contents
+  })
+}
+
 test "a copy of the guests' file is replaced like any other" with scenarios {
   with_tool(() => {
     write_file("guests.txt", ann)
