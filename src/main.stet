@@ -26,6 +26,19 @@ Options is cli.Cli {
 claim never uses Clock
 claim never uses Random
 
+// One save is all that can change a file.
+claim never uses files except [files.read, io.save]
+claim before io.save(_, _) { not io.save called }
+
+// It destroys nothing but a replay. Either no ordinary file was found at its path, or whatever that
+// file holds, given what was read of it, is nothing or a replay.
+claim before io.save(saved, _) {
+  (any io.stat(path) returned found { path == saved and found?.kind != :file })
+    or (every contents: List<u8> {
+      if io.holds(saved.display(), contents) { contents.is_empty() or replay.is_replay(contents) }
+    })
+}
+
 fn main() -> u8 {
   // One tournament is played. The report is of that one, and what's saved is its closest match.
   claim tournament.play_all.calls.size <= 1

@@ -33,3 +33,11 @@ pub fn draw(played: Match) -> Text {
 
     """
 }
+
+// How many bytes at the start of a file tell whether it's a replay.
+pub const head_size = 1000
+
+pub fn is_replay(contents: [u8]) -> Bool {
+  contents.starts_with("<svg")
+    and contents.first_items(head_size).contains("<title>The Cowlick That Stayed")
+}
