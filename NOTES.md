@@ -22,6 +22,7 @@
 9. Guests play on equal terms. One whose only rule is `always: like sage` scores just what Sage
    would, and entering a guest changes no other match.
 10. The replay is never saved over the guests' file, however either path is spelled.
+11. Saving the replay never destroys a file that had something other than a replay in it.
 
 ## Other rules
 - A match is one day. If it's level on time, the keeper whose half was smooth last wins.
@@ -42,9 +43,13 @@
   guests after it in their file's order. Pairings are played in that order too.
 - A pass is all of the cowlick going from one half to the other. Of equally close matches, the one
   with the most passes is replayed, and of those the first that was played.
-- The replay replaces any file of its name but the guests'. If it can't be saved, as to a named pipe,
-  no standings are printed and the exit code is 1. A wrong command line, or only one keeper, exits
-  with 2.
+- If the replay can't be saved, as to a folder or a named pipe, no standings are printed and the exit
+  code is 1. A wrong command line, or only one keeper, exits with 2.
+- The file in the replay's way is looked at after the tournament, just before the save. The whole of
+  `<title>The Cowlick That Stayed` has to be in its first 1,000 bytes, and nothing may come before
+  `<svg`, not even a byte-order mark.
+- `/dev/stdout` counts as a link to wherever the output goes. So `--out /dev/stdout >> log` is refused
+  if the log has anything but a replay in it.
 - A symbolic or hard link to the guests' file counts as that file. Saving over it is refused only
   after the file and the names have been accepted, so a mistake in those is reported first.
 - In the replay, a dotted trail shows the whole of the stroke that's being made. The strip along the

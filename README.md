@@ -25,6 +25,13 @@ the cowlicks, and a half has a halo while it's smooth.
 | doodle | draws curls wherever she likes |
 | sage | thinks of three strokes, and makes the best |
 
+## Saving the replay
+An ordinary file that's already there is replaced only if it's empty or is a replay, whatever its
+name. A file counts as a replay when it begins with `<svg` and has `<title>The Cowlick That Stayed`
+within its first 1,000 bytes. For any other file, the command is refused with exit code 2, and if the
+file can't be read to tell, it exits with 1. Either way, no results are printed and the file is left
+as it is. That holds for cowlick.svg too, and for a file that's reached through a link.
+
 ## Keepers of your own
 Save this as guests.txt, and challenge Sage with `tmp/main --guests guests.txt nora sage`. With no
 names, the seven and all of the guests play.
@@ -142,6 +149,12 @@ tournament.
   same sides and result as its closest. That they're printed and saved at all is only tested.
 - The tuft that's picked for the loser to sit beside is the cowlick nearest the middle of their half
   at dusk. Measuring how near is only tested.
+
+**Saving**
+- One save is all that can change a file. It's made only if no ordinary file was found at its path, or
+  that file was read and found to be empty or a replay. What another program writes there in the
+  instant between the look and the save isn't protected. Telling a replay from other bytes is only
+  tested, as are following links, the exit codes, the messages, and that a replay does get replaced.
 
 The proofs about the cowlicks rest on checks that run as the program is built: that the patches fit
 edge to edge into a closed ball, and that the direction east makes two full turns in all over it. The

@@ -91,11 +91,29 @@ fn main() -> u8 {
 
   // A match is settled by its sides and the seed, so playing it again gives the same strokes.
   closest = matches.play(tournament.closest(outcomes).sides, options.seed)
-  io.save(out, replay.draw(closest)) catch e { return io.report(1, "cowlick: {e}") }
+  svg = replay.draw(closest)
+
+  // This comes just before the save, so that it sees a file that was written during the tournament.
+  may_save = may_save_over(out) catch e { return io.report(1, "cowlick: {e}") }
+  if not may_save {
+    problem = "it isn't a replay, so it won't be replaced: choose another --out"
+    return io.report(2, system.unquoted_line("cowlick: {out}: {problem}"))
+  }
+
+  io.save(out, svg) catch e { return io.report(1, "cowlick: {e}") }
 
   io.write_stdout("{report.tournament_report(outcomes)}Its replay is in {out}.\n") catch e {
     return io.report(1, "cowlick: the standings were lost: {e}")
   }
 
   0
+}
+
+// An ordinary file has to be empty or a replay. Anything else, such as a device or a pipe, isn't
+// opened, and is left for the save to accept or refuse.
+fn may_save_over(path: Path) -> Bool {
+  if io.stat(path)?.kind != :file { return true }
+  var head: [u8; replay.head_size] = [0; replay.head_size]
+  size = io.open(path).read_at(0, edit head)
+  size == 0 or replay.is_replay(head[..size])
 }

@@ -1,4 +1,5 @@
 // These tests run the real main on a simulated machine.
+import file_details
 import server/scenarios { CommandResult, read_file, run_command, write_file }
 
 fn with_tool(scene: fn()) { scenarios.run(main, autostart: false, scene) }
@@ -71,12 +72,67 @@ test "the replay is of the closest match, and goes where it's told" with scenari
   })
 }
 
-test "the replay replaces a file of its name" with scenarios {
+const yesterdays_replay = "<svg><title>The Cowlick That Stayed: Wisp and Sage</title></svg>"
+
+test "the replay replaces an empty file or another replay, whatever its name" with scenarios {
   with_tool(() => {
-    write_file("cowlick.svg", "yesterday's replay")
-    expect run_command("chase echo").exit_code == 0
-    saved = read_file("cowlick.svg") else ""
+    (options, name) = each(("", "cowlick.svg"), ("--out day.txt", "day.txt"))
+    write_file(name, each("", yesterdays_replay))
+    expect run_command("chase echo {options}").exit_code == 0
+    saved = read_file(name) else ""
     expect saved.starts_with("<svg ") and saved.ends_with("</svg>\n")
+  })
+}
+
+test "a file counts as a replay only if the title ends within 1,000 bytes" with scenarios {
+  with_tool(() => {
+    (title_end, exit_code) = each((1000, 0), (1001, 2))
+    write_file("cowlick.svg", "<svg{"<title>The Cowlick That Stayed".pad_start(title_end - 4)}: Bo")
+    expect run_command("chase echo").exit_code == exit_code
+  })
+}
+
+test "a file that can't be read to tell is left alone, though it could be written" with scenarios {
+  with_tool(() => {
+    contents = each(ann, yesterdays_replay)
+    write_file("cowlick.svg", contents)
+    scenarios.main_host().run_function(() => file_details.chmod("cowlick.svg", 0o200))
+    expect run_command("chase echo")
+      == CommandResult { exit_code: 1, stderr: "cowlick: \"cowlick.svg\": access is denied\n" }
+    expect read_file("cowlick.svg") == contents
+  })
+}
+
+test "two runs may save to one path at once" with scenarios {
+  with_tool(() => {
+    runs = [scenarios.start_command("chase echo"), scenarios.start_command("wisp mary")]
+    for run in runs { expect run.wait_for_exit(10s) == 0 }
+    saved = read_file("cowlick.svg") else ""
+    expect replay.is_replay(saved) and saved.ends_with("</svg>\n")
+  })
+}
+
+test "the ticket's empty file takes the replay, and the results are as ever" with scenarios {
+  with_tool(() => {
+    write_file("empty.txt", "")
+    expect run_command("--seed 2261 --out empty.txt sage esther") == CommandResult {
+      stdout: """
+        Minutes smooth, west-east. A star marks the winner.
+        West \\ East  Sage      Esther
+        Sage         -         270-395*
+        Esther       175-480*  -
+
+        Standings after 2 matches
+           Keeper   Smooth  Won  Lost  Habit
+        1  Sage    12h 30m    1     1  thinks of three strokes, and makes the best
+        2  Esther   9h 30m    1     1  always brushes east
+
+        The closest match was Sage (west) against Esther (east).
+        Esther won by 125 minutes, after 32 passes of the cowlick.
+        Its replay is in empty.txt.
+
+        """,
+    }
   })
 }
 
@@ -435,6 +491,30 @@ test "a file with a mistake is refused whole, whoever is entered" with scenarios
 
 const ann = "keeper Ann: combs north\n  always: firm 0 -60 to 0 60\n"
 
+test "the ticket's Ann plays Sage, when --guests is typed as it was meant" with scenarios {
+  with_tool(() => {
+    write_file("guests.txt", ann)
+    expect run_command("--guests guests.txt ann sage") == CommandResult {
+      stdout: """
+        Minutes smooth, west-east. A star marks the winner.
+        West \\ East  Ann       Sage
+        Ann          -         320-345*
+        Sage         225-460*  -
+
+        Standings after 2 matches
+           Keeper   Smooth  Won  Lost  Habit
+        1  Ann     13h 00m    1     1  combs north
+        2  Sage     9h 30m    1     1  thinks of three strokes, and makes the best
+
+        The closest match was Ann (west) against Sage (east).
+        Sage won by 25 minutes, after 32 passes of the cowlick.
+        Its replay is in cowlick.svg.
+
+        """,
+    }
+  })
+}
+
 test "the replay isn't saved over the guests' file" with scenarios {
   with_tool(() => {
     (file, options) = each(
@@ -469,12 +549,12 @@ test "neither --out in place of --guests nor the default name destroys a file" w
   })
 }
 
-test "a copy of the guests' file is replaced like any other" with scenarios {
+test "a copy of the guests' file is kept like any other" with scenarios {
   with_tool(() => {
     write_file("guests.txt", ann)
     write_file("copy.txt", ann)
-    expect run_command("--guests guests.txt --out copy.txt ann echo").exit_code == 0
-    expect (read_file("copy.txt") else "").starts_with("<svg ") and read_file("guests.txt") == ann
+    expect run_command("--guests guests.txt --out copy.txt ann echo") == not_a_replay("copy.txt")
+    expect read_file("copy.txt") == ann and read_file("guests.txt") == ann
   })
 }
 
@@ -486,9 +566,10 @@ test "a mistake in the file or the names comes before one in --out" with scenari
     )
 
     write_file("guests.txt", file)
-    expect run_command("--guests guests.txt --out guests.txt {names}")
+    write_file("letter.txt", "Dear Bo,")
+    expect run_command("--guests guests.txt --out {each("guests.txt", "letter.txt")} {names}")
       == CommandResult { exit_code: 2, stderr: "cowlick: {message}\n" }
-    expect read_file("guests.txt") == file
+    expect read_file("guests.txt") == file and read_file("letter.txt") == "Dear Bo,"
   })
 }
 
