@@ -573,6 +573,29 @@ test "a mistake in the file or the names comes before one in --out" with scenari
   })
 }
 
+test "an option that's given twice is refused, and nothing is saved" with scenarios {
+  with_tool(() => {
+    (options, name) = each(
+      ("--guests one.txt --guests two.txt", "--guests"),
+      ("--guests one.txt --guests two.txt --out one.txt", "--guests"),
+      ("--guests=one.txt ann echo --guests one.txt", "--guests"),
+      ("--seed 2 echo mary --seed=2", "--seed"),
+      ("--seed 1 --seed 3", "--seed"),
+      ("--out day.svg --out day.svg", "--out"),
+      ("-o day.svg --out cowlick.svg", "--out"),
+      ("--out=day.svg -ocowlick.svg", "--out"),
+      ("-o day.svg -o day.svg", "--out"),
+    )
+
+    write_file("one.txt", ann)
+    write_file("two.txt", "keeper Bo: combs east\n  always: firm -60 0 to 60 0\n")
+    expect run_command(options)
+      == CommandResult { exit_code: 2, stderr: "cowlick: {name} was given twice (see --help)\n" }
+    expect read_file("one.txt") == ann
+    expect read_file("cowlick.svg") is none and read_file("day.svg") is none
+  })
+}
+
 test "a file of guests that can't be read is an error" with scenarios {
   with_tool(() => {
     latin_1: List<u8> = ['#', 0xe9]
