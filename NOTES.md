@@ -45,6 +45,8 @@
   with the most passes is replayed, and of those the first that was played.
 - If the replay can't be saved, as to a folder or a named pipe, no standings are printed and the exit
   code is 1. A wrong command line, or only one keeper, exits with 2.
+- `--help` is answered as soon as it's read, so what follows it isn't checked, even for a repeat. A
+  keeper's name isn't an option, and may be repeated.
 - The file in the replay's way is looked at after the tournament, just before the save. The whole of
   `<title>The Cowlick That Stayed` has to be in its first 1,000 bytes, and nothing may come before
   `<svg`, not even a byte-order mark.

@@ -11,6 +11,8 @@ from both sides, prints the standings, and saves the closest match as an animate
     tmp/main esther doodle --out duel.svg   # only these keepers, named in any case
     tmp/main --guests guests.txt            # keepers of your own play too
 
+An option that's given twice, by either spelling, is refused with exit code 2.
+
 Open the SVG in a browser. It plays once, for about a minute, and ends at dusk with the loser
 sitting beside the tuft. Each dash is one hair, colored by the way that it points. White tufts mark
 the cowlicks, and a half has a halo while it's smooth.
@@ -127,7 +129,6 @@ written, and that a bad one is refused at its first mistake.
 - A file that's accepted has one to eight guests. Once a mistake is found in it, nobody plays.
 - The replay is saved only after a check has said that its path isn't the guests' file. That the check
   is right, through links and other spellings, is only tested, as are the exit code and the message.
-  If `--guests` is given twice, only the last file is read or protected.
 
 **The results**
 

@@ -62,7 +62,7 @@ fn main() -> u8 {
     every io.read_text(read_from) returned _ { io.is_same_file(read_from, saved) returned false }
   }
 
-  options = cli.read<Options>("cowlick") catch e { return cli.report(e) }
+  options = cli.read<Options>("cowlick", reject_repeats: true) catch e { return cli.report(e) }
   var guests = List<Guest>()
   if options.guests is some(file) {
     text = io.read_text(file.path()) catch e { return io.report(1, "cowlick: {e}") }
