@@ -1,6 +1,8 @@
+import ./costumes
 import ./keepers { Resident }
 import ./lineups { versus }
 import ./planet { PatchId, patch_count, planet }
+import ./viewer
 
 test "the loser ends beside a real tuft, facing it, and the winner ends well away at home" {
   (west, east) = each(
@@ -53,4 +55,27 @@ test "wherever four tufts are, the winner hides none, and is at home and away fr
     expect (feet - stage.center(outcome.winner)).length() < stage.radius
     expect (feet - ending.last_place(outcome.winner.other())).length() > 110.0
   }
+}
+
+// How wide the ink around a keeper is, unless a part of the costume says otherwise.
+const outline = 3.0
+
+// The least y of the keeper of `half`, in the last scene.
+fn top_of_keeper(ending: Ending, half: Half) -> F64 {
+  who = ending.outcome.sides.on(half)
+  is_winner = half == ending.outcome.winner
+  drawing = if is_winner { costumes.cheering(who, ink) } else { costumes.sitting(who, ink) }
+  ending.last_place(half).y + viewer.top_of(drawing, outline)
+}
+
+fn bottom_of_caption(ending: Ending) -> F64 {
+  [_, (_, bottom)] = viewer.text_bands(viewer.slide_at(ending.caption(), film.last_tick))
+    else panic("the closing caption has two lines")
+  bottom
+}
+
+test "Sage's hat is below the caption on these days, when she sits by the north pole" {
+  ending = Ending(matches.play(versus(:sage, :esther), each(2261, 944)))
+  expect ending.outcome.winner == :east
+  expect bottom_of_caption(ending) < top_of_keeper(ending, :west)
 }

@@ -26,3 +26,75 @@ fn is_shown(slide: Str, tick: film.Tick) -> Bool {
 
   listed(slide, "values")[cues_passed - 1] == "inline"
 }
+
+// The value of an attribute, in the text of one tag.
+fn value_of(tag: Str, attribute: Str) -> Str? {
+  (try tag.cut_text(" {attribute}='").1).cut('\'').0
+}
+
+fn numbers_in(text: Str) -> List<F64> {
+  text.replace("-", " -").words().map(word => word.to_float() else panic("it isn't a number"))
+}
+
+fn amount(tag: Str, attribute: Str) -> F64? { numbers_in(try value_of(tag, attribute))[0] }
+
+// The least y that a drawing of groups, paths and circles may paint, outlines included.
+pub fn top_of(svg: Str, outline: F64) -> F64 {
+  var drops: List<F64> = [0.0], top = F64.infinity()
+  for tag in svg.split('<') {
+    var drop = drops[drops.size - 1]
+    if value_of(tag, "transform") is some(transform) {
+      moved = transform.strip_prefix("translate(") else panic("only a translation can be followed")
+      drop += numbers_in(moved.trim_suffix(")"))[1]
+    }
+
+    edge = drop - (amount(tag, "stroke-width") else outline) / 2.0
+    match tag.cut(' ').0.cut('>').0 {
+      "g" => drops.push(drop)
+      "/g" => _ = drops.pop()
+      "path" => top = min(top, edge + top_of_path(value_of(tag, "d") else panic("a path has a d")))
+      "circle" => {
+        radius = amount(tag, "r") else panic("a circle has a radius")
+        top = min(top, edge + (amount(tag, "cy") else 0.0) - radius)
+      }
+      "" | "animateTransform" => {}
+      else => panic("this shape can't be measured")
+    }
+  }
+
+  top
+}
+
+// A curve never goes beyond its control points.
+fn top_of_path(path: Str) -> F64 {
+  var steps = ""
+  for c in path.chars { steps.add(if c is 'a'..='z' | 'A'..='Z' { ";{c} " } else { "{c}" }) }
+
+  var y = 0.0, top = F64.infinity()
+  for step in steps[1..].split(';') {
+    (command, given) = (step[0], numbers_in(step[1..]))
+    from = if command is 'a'..='z' { y } else { 0.0 }
+    ys = match command.lower_ascii() {
+      'h' | 'z' => List<F64>()
+      'v' => given
+      'm' | 'l' | 'q' | 'c' => List.filled_by(given.size / 2, i => given[2 * i + 1])
+      else => panic("this command can't be followed")
+    }
+
+    for to in ys {
+      y = from + to
+      top = min(top, y)
+    }
+  }
+
+  top
+}
+
+// The least and greatest y of each line of text, in a font that's as tall and as deep as Verdana.
+pub fn text_bands(svg: Str) -> List<(F64, F64)> {
+  svg.split('<').filter(tag => tag.starts_with("text ")).map(tag => {
+    baseline = amount(tag, "y") else panic("a line has a y")
+    size = amount(tag, "font-size") else panic("a line has a size")
+    (baseline - 1.01 * size, baseline + 0.25 * size)
+  })
+}
