@@ -1,8 +1,11 @@
 import ./costumes
-import ./keepers { Resident }
-import ./lineups { versus }
+import ./guests { Guest, Name }
+import ./keepers { Keeper, Resident }
+import ./lineups { guest, versus }
+import ./matches { Sides }
 import ./planet { PatchId, patch_count, planet }
-import ./viewer
+import ./replay
+import ./viewer { Bounds }
 
 test "the loser ends beside a real tuft, facing it, and the winner ends well away at home" {
   (west, east) = each(
@@ -68,14 +71,59 @@ fn top_of_keeper(ending: Ending, half: Half) -> F64 {
   ending.last_place(half).y + viewer.top_of(drawing, outline)
 }
 
-fn bottom_of_caption(ending: Ending) -> F64 {
-  [_, (_, bottom)] = viewer.text_bands(viewer.slide_at(ending.caption(), film.last_tick))
+fn closing_lines(ending: Ending) -> (Bounds, Bounds) {
+  [first, second] = viewer.text_bounds(viewer.slide_at(ending.caption(), film.last_tick))
     else panic("the closing caption has two lines")
-  bottom
+  (first, second)
 }
+
+fn bottom_of_caption(ending: Ending) -> F64 { closing_lines(ending).1.bottom }
 
 test "Sage's hat is below the caption on these days, when she sits by the north pole" {
   ending = Ending(matches.play(versus(:sage, :esther), each(2261, 944)))
   expect ending.outcome.winner == :east
   expect bottom_of_caption(ending) < top_of_keeper(ending, :west)
+}
+
+fn guest_like(resident: Resident, name: Name) -> Keeper {
+  :guest(Frozen.of(Guest { ..guest([:like(resident)]), name }))
+}
+
+// A tuft on each patch, and on each half's north pole, which is the top of its map. The great
+// cowlick stands between two patches, and so may be higher than either.
+fn tufts_everywhere() -> List<Cowlick> {
+  pole = globe.at_latitude(90.0, 0.0)
+  List.filled_by(patch_count, id => whorl_on(id))
+    + Half.all.map(half => Cowlick { kind: :great, half, at: pole, eyes: [0, 0] })
+}
+
+test "wherever the tuft is, and whatever the hat, the caption is above it and both keepers" {
+  everyone = Resident.all.map(resident => Keeper.resident(resident)) + [guest_like(:echo, "Nora")]
+  who = each(everyone)
+  outcome = scoring.judge(matches.play(Sides { west: who, east: who }, 1))
+  tallest_tuft = viewer.top_of(tufts.definitions(), outline)
+  for tuft in tufts_everywhere() {
+    ending = Ending { outcome, tuft, all_tufts: [tuft] }
+    bottom = bottom_of_caption(ending)
+    expect bottom < tufts.place(tuft).y + tallest_tuft
+    for half in Half.all { expect bottom < top_of_keeper(ending, half) }
+  }
+}
+
+test "the widest names and a tie fit in the picture, in two lines that aren't small or crowded" {
+  sides = Sides { west: guest_like(:mary, "WWWWWWWWWW"), east: guest_like(:wisp, "WWWWWWWWWM") }
+  played = matches.play(sides, 5)
+  ending = Ending(played)
+  expect report.verdict(ending.outcome)
+    == "They tied on 4h 25m, and WWWWWWWWWW won for being smooth last, after 15 passes of the cowlick."
+
+  picture = viewer.view_box(replay.draw(played))
+  (first, second) = closing_lines(ending)
+  for line in [first, second] {
+    // There's room for a third digit in the count of passes.
+    expect picture.holds(Bounds { ..line, left: line.left - 7.0, right: line.right + 7.0 })
+    expect line.bottom - line.top > 23.0
+  }
+
+  expect first.bottom < second.top
 }

@@ -90,11 +90,34 @@ fn top_of_path(path: Str) -> F64 {
   top
 }
 
-// The least and greatest y of each line of text, in a font that's as tall and as deep as Verdana.
-pub fn text_bands(svg: Str) -> List<(F64, F64)> {
+pub data Bounds { left: F64, top: F64, right: F64, bottom: F64 }
+
+pub fn Bounds.holds(self, inner: Bounds) -> Bool {
+  @left <= inner.left and inner.right <= @right and @top <= inner.top and inner.bottom <= @bottom
+}
+
+pub fn view_box(svg: Str) -> Bounds {
+  [left, top, width, height] = numbers_in(value_of(svg, "viewBox") else panic("it has no viewBox"))
+    else panic("a viewBox is four numbers")
+  Bounds { left, top, right: left + width, bottom: top + height }
+}
+
+// The room that each centered line of text takes in bold Verdana, the widest font that's asked for.
+pub fn text_bounds(svg: Str) -> List<Bounds> {
   svg.split('<').filter(tag => tag.starts_with("text ")).map(tag => {
-    baseline = amount(tag, "y") else panic("a line has a y")
-    size = amount(tag, "font-size") else panic("a line has a size")
-    (baseline - 1.01 * size, baseline + 0.25 * size)
+    [x, y, size] = ["x", "y", "font-size"].filter_map(attribute => amount(tag, attribute))
+      else panic("a line has a place and a size")
+    text = tag.cut('>').1 else panic("a tag ends")
+    reach = size * text.char_list().sum(c => most_ems(c)) / 2.0
+    Bounds { left: x - reach, top: y - 1.01 * size, right: x + reach, bottom: y + 0.25 * size }
   })
+}
+
+table most_ems(c: Char) -> F64 {
+  ' ' or ',' or '.' or 'i' or 'l' => 0.38
+  'f' or 'r' or 't'               => 0.5
+  'c' or 's'                      => 0.6
+  'm' or 'w'                      => 1.06
+  'a'..='z' or '0'..='9'          => 0.72
+  else                            => 1.13
 }
