@@ -23,6 +23,7 @@
    would, and entering a guest changes no other match.
 10. The replay is never saved over the guests' file, however either path is spelled.
 11. Saving the replay never destroys a file that had something other than a replay in it.
+12. In the last scene, the closing caption overlaps no keeper and no tuft.
 
 ## Other rules
 - A match is one day. If it's level on time, the keeper whose half was smooth last wins.
@@ -58,6 +59,8 @@
   bottom has a cell for every five minutes, in the color of the keeper who scored them.
 - The winner cheers on their own half, away from the loser, and in front of no tuft. Only five tufts
   or more could leave no such place.
+- The closing caption is always in the same place, at the top of the sky. The picture is 1,200 by 860,
+  which leaves room for it above a keeper who sits at the north pole.
 - A viewer that can't animate shows the replay's last scene.
 - A guest's color depends on their opponent. Their name and habit are squeezed to fit the scoreboard.
 - In a guests' file, only names may be in any case. Tabs count as spaces, a comment may be indented,

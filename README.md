@@ -165,7 +165,9 @@ off their map.
 
 Also only tested: that the same command gives the same bytes, and all of the printing and drawing.
 The tests in src/ compare the trail, the keepers, the combs, the dashes and the tufts with a real
-match at every tick. test/replay.py reads the built program's SVG back as a viewer would. It checks
+match at every tick. They also check that the closing caption is above every hat and tuft, with a tuft
+on each patch in turn, and that the widest names fit in the picture, going by rough widths for the
+letters of bold Verdana. test/replay.py reads the built program's SVG back as a viewer would. It checks
 the tufts against the dashes, the dashes and the trail against the keepers' paths, the halos and the
 scoreboard against the tufts, and the ending and its caption against the printed results. It also
 checks that a viewer that can't animate gets the last scene. No test plays the SVG in a browser, or

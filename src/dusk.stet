@@ -82,7 +82,8 @@ pub fn progress(tick: Tick) -> F64 {
 // Dims the fur, apart from a pool of light around the loser and the tuft.
 pub fn Ending.nightfall(self) -> Text {
   pool = stage.xy(@seat().mix(tufts.place(@tuft), 0.4) - vec2(0.0, 22.0))
-  shade = "M0 0H{stage.width}V{stage.horizon}H0ZM{pool}m-95 0a95 95 0 0 0 190 0a95 95 0 0 0-190 0"
+  sky = "M0 {stage.top}H{stage.width}V{stage.horizon}H0Z"
+  shade = "{sky}M{pool}m-95 0a95 95 0 0 0 190 0a95 95 0 0 0-190 0"
   darkening = film.fade("opacity", [
     film.Cue { tick: 0, value: "0" },
     film.Cue { tick: film.dusk_tick, value: "0" },
@@ -93,7 +94,7 @@ pub fn Ending.nightfall(self) -> Text {
   "{film.element("path", "d='{shade}' fill='{ink}' fill-rule='evenodd'", [darkening])}\n"
 }
 
-// The title, which gives way to the result.
+// The title, which gives way to the result. That stays above the tallest hat at the north pole.
 pub fn Ending.caption(self) -> Text {
   middle = stage.width / 2
   loser = @outcome.sides.on(@outcome.winner.other()).title()
@@ -103,8 +104,8 @@ pub fn Ending.caption(self) -> Text {
     } else if tick < seated_tick {
       ""
     } else {
-      sits = words(middle, 52, 32, "{loser} sits down beside the tuft.")
-      "<g fill='{paper}'>{sits}{words(middle, 84, 19, report.verdict(@outcome))}</g>"
+      sits = words(middle, 12, 32, "{loser} sits down beside the tuft.")
+      "<g fill='{paper}'>{sits}{words(middle, 44, 19, report.verdict(@outcome))}</g>"
     }
   })
 }

@@ -5,7 +5,7 @@ import ./fur
 import ./matches { Match }
 import ./scenery
 import ./scoreboard
-import ./stage { height, ink, width }
+import ./stage { height, ink, top, width }
 import ./tufts
 
 pub fn draw(played: Match) -> Text {
@@ -23,10 +23,10 @@ pub fn draw(played: Match) -> Text {
   ]
 
   """
-    <svg xmlns='http://www.w3.org/2000/svg' viewBox='0 0 {width} {height}' style='background:{ink}'
+    <svg xmlns='http://www.w3.org/2000/svg' viewBox='0 {top} {width} {height}' style='background:{ink}'
       font-family='Trebuchet MS, Verdana, sans-serif' font-weight='bold' text-anchor='middle'>
     <title>The Cowlick That Stayed: {played.sides.west.title()} and {played.sides.east.title()}</title>
-    <defs><clipPath id='frame'><rect width='{width}' height='{height}'/></clipPath>
+    <defs><clipPath id='frame'><rect y='{top}' width='{width}' height='{height}'/></clipPath>
     {tufts.definitions()}</defs>
     <g clip-path='url(#frame)'>
     {layers.join("")}</g></svg>

@@ -5,7 +5,7 @@ import vectors { vec2 }
 import ./film { Cue, Tick }
 import ./globe { Half }
 import ./matches { Match }
-import ./stage { height, ink, radius, width }
+import ./stage { bottom, height, ink, radius, top, width }
 
 // Dawn, morning, afternoon, sunset and dusk.
 const sky_colors: List<Cue> = [
@@ -20,7 +20,7 @@ const sky_colors: List<Cue> = [
 
 pub fn sky() -> Text {
   fill = film.fade("fill", sky_colors)
-  backdrop = film.element("rect", "width='{width}' height='{height}'", [fill])
+  backdrop = film.element("rect", "y='{top}' width='{width}' height='{height}'", [fill])
   sun = film.element("circle", "r='44' fill='#ffe45e'", [
     film.glide("translate", tick => sun_at(tick)),
   ])
@@ -35,10 +35,14 @@ fn sun_at(tick: Tick) -> Text {
   stage.xy(vec2(F64(width) / 2.0 + 570.0 * arch.x, F64(stage.horizon) + 650.0 * arch.y))
 }
 
+// The stars stay below the closing caption, where they'd smudge its letters.
+const highest_star = 56
+
 fn stars() -> Text {
   var rng = random.new(2)
   dots = List.filled_by(90, _ => {
-    "<circle cx='{rng.below(width)}' cy='{rng.below(height)}' r='{1 + rng.below(2)}'/>"
+    (x, y) = (rng.below(width), highest_star + rng.below(bottom - highest_star))
+    "<circle cx='{x}' cy='{y}' r='{1 + rng.below(2)}'/>"
   })
 
   coming_out = [

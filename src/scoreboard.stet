@@ -8,7 +8,7 @@ import ./globe { Half }
 import ./keepers { Keeper }
 import ./matches { Match, legs_per_day, minutes_per_leg }
 import ./scoring
-import ./stage { height, horizon, ink, paper, width }
+import ./stage { bottom, horizon, ink, paper, width }
 
 const middle = width / 2
 
@@ -25,7 +25,7 @@ const habit_row = Row { y: horizon + 70, size: 17, gap: 228 }
 // The strip along the bottom, which has a cell for each leg of the day.
 const cell_width = 7
 const strip_left = middle - cell_width * legs_per_day / 2
-const strip_top = height - 30
+const strip_top = bottom - 30
 
 pub fn draw(played: Match) -> Text {
   clock = film.slides(tick => words(middle, horizon + 42, 30, time_of_day(film.frame_at(tick))))
@@ -35,7 +35,7 @@ pub fn draw(played: Match) -> Text {
 
   """
     <g id='scoreboard' fill='{paper}'>
-    <rect y='{horizon}' width='{width}' height='{height - horizon}' fill='{ink}'/>
+    <rect y='{horizon}' width='{width}' height='{bottom - horizon}' fill='{ink}'/>
     {clock}{tally}{score(played, :west)}{score(played, :east)}{strip(played)}</g>
 
     """

@@ -3,7 +3,12 @@ import vectors { Vec2, vec2 }
 import ./globe { Half, Spot }
 
 pub const width = 1200
-pub const height = 820
+
+// The picture's top and bottom edges. The sky goes up past 0, to leave room for the closing caption
+// above a keeper who sits at the north pole.
+pub const top = -40
+pub const bottom = 820
+pub const height = bottom - top
 
 // Where the sky ends, and the scoreboard begins.
 pub const horizon = 700

@@ -28,9 +28,7 @@ fn is_shown(slide: Str, tick: film.Tick) -> Bool {
 }
 
 // The value of an attribute, in the text of one tag.
-fn value_of(tag: Str, attribute: Str) -> Str? {
-  (try tag.cut_text(" {attribute}='").1).cut('\'').0
-}
+fn value_of(tag: Str, attribute: Str) -> Str? { (try tag.cut_text(" {attribute}='").1).cut('\'').0 }
 
 fn numbers_in(text: Str) -> List<F64> {
   text.replace("-", " -").words().map(word => word.to_float() else panic("it isn't a number"))
@@ -68,7 +66,9 @@ pub fn top_of(svg: Str, outline: F64) -> F64 {
 // A curve never goes beyond its control points.
 fn top_of_path(path: Str) -> F64 {
   var steps = ""
-  for c in path.chars { steps.add(if c is 'a'..='z' | 'A'..='Z' { ";{c} " } else { "{c}" }) }
+  for c in path.chars {
+    steps.add(if c is 'a'..='z' | 'A'..='Z' { ";{c} " } else { "{c}" })
+  }
 
   var y = 0.0, top = F64.infinity()
   for step in steps[1..].split(';') {

@@ -187,6 +187,15 @@ def check_the_caption(replay, names, printed):
         assert in_the_sky == expected, in_the_sky
 
 
+def check_the_sky_fills_the_picture(replay):
+    """The frame, the sky and the night's shade all reach the picture's top, behind the caption."""
+    left, top, width, height = numbers(replay.svg.get("viewBox"))
+    for rect in (replay.parts["frame"][0], replay.layers[0]):
+        assert [float(rect.get(name, 0)) for name in ("x", "y", "width", "height")] == [left, top, width, height]
+    [shade] = [layer for layer in replay.layers if layer.get("fill-rule") == "evenodd"]
+    assert numbers(shade.get("d"))[:3] == [left, top, width]
+
+
 def check_the_still_picture(replay):
     """Whatever follows the film's clock plays once, and a viewer that can't animate sees its end."""
     followers = 0
@@ -302,6 +311,7 @@ for arguments in ([], ["--seed", "4"], ["--seed", "21"], ["wisp", "sage"], ["doo
     check_the_scoreboard(replay, names)
     check_who_is_who(replay, names, printed)
     check_the_caption(replay, names, printed)
+    check_the_sky_fills_the_picture(replay)
     check_the_still_picture(replay)
     check_tufts_slide_on_time(replay)
     check_tufts_can_be_seen(replay)
