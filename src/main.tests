@@ -465,6 +465,15 @@ test "a faulty `against` is refused like any other mistake" with scenarios {
   })
 }
 
+test "a second guest who begins with `Keeper` is shown what to write" with scenarios {
+  with_tool(() => {
+    write_file("guests.txt", "{ann}Keeper Bo: copies\n  always: like echo\n")
+    problem = "`always` has to be a guest's last rule, so only `keeper NAME: HABIT` can follow it"
+    expect run_command("--guests guests.txt")
+      == CommandResult { exit_code: 2, stderr: "cowlick: guests.txt:3: {problem}\n" }
+  })
+}
+
 test "a file with a mistake is refused whole, whoever is entered" with scenarios {
   with_tool(() => {
     (rest, message) = each(
