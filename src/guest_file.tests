@@ -109,6 +109,15 @@ test "a faulty keeper's line is refused" {
   expect refusal("{guests_named("Ann")}{line}\nalways: like nobody") == "3: {problem}"
 }
 
+test "any other line where a guest could begin is told how one does" (rest: Text) {
+  start =
+    each("Keeper Bo:", "KEEPER", "keeperBo", "keepr Bo: ", "Bo", "ahead:", "always: like wisp", ":")
+  (before, line) =
+    each(("", 1), (guests_named("Ann"), 3), ("{guests_named("Ann Cy")}\n# Next:\n", 7))
+  problem = refusal("{before}{start}{rest}\nalways: like sage")
+  expect problem.starts_with("{line}: ") and problem.contains("`keeper NAME: HABIT`")
+}
+
 // What's wrong with a rule that stands before a good last one.
 fn fault_in(rule: Str) -> Text { refusal("keeper Bo: is fine\n\n{rule}\nalways: like sage") }
 
