@@ -72,6 +72,7 @@
 - If a guest has no `always` and also a faulty move, their keeper's line is reported, being earlier.
   But if the words of one of their rules can't be read, as in `alwys:` or `against bob:`, that line is
   reported, since it may be the `always` that they meant.
-- A rule that follows `always` is reported at its own line, and so is one before the first keeper.
+- Any line but a keeper's that follows `always` is reported at its own line, and so is one before the
+  first keeper. Both messages show `keeper NAME: HABIT`.
 - A guests' file that isn't UTF-8 is unreadable, and exits with 1. The file is checked before the
   names on the command line are.

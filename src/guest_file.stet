@@ -95,7 +95,9 @@ fn rules_in(entries: [Entry]) -> (List<Rule>, Moves)? {
 
   always = always_in(entries[last])
   if entries.get(last + 1) is some(extra) {
-    fail extra.mistake("`always` has to be a guest's last rule, so only a keeper can follow it")
+    fail extra.mistake(
+      "`always` has to be a guest's last rule, so only `keeper NAME: HABIT` can follow it"
+    )
   }
 
   (rules, always)

@@ -135,7 +135,7 @@ test fault_in {
   "ahead: firm 0 -101 to 0 0"                 => "3: `-101` isn't a whole number from -100 to 100"
   "ahead: firm 0.5 0 to 0 0"                  => "3: `0.5` isn't a whole number from -100 to 100"
   "ahead: firm 0 0 to 0 18446744073709551616" => "3: `18446744073709551616` isn't a whole number from -100 to 100"
-  "always: like echo"                         => "4: `always` has to be a guest's last rule, so only a keeper can follow it"
+  "always: like echo"                         => "4: `always` has to be a guest's last rule, so only `keeper NAME: HABIT` can follow it"
 }
 
 test "`against` needs one of the seven, and can't go with `always`" {
