@@ -28,8 +28,9 @@
 ## Other rules
 - A match is one day. If it's level on time, the keeper whose half was smooth last wins.
 - A loser whose own half is smooth at dusk crosses the border, to the nearest tuft.
-- The first stroke's whim comes from the same random numbers as the morning, so Doodle in the west
-  always opens with a curl around the cowlick.
+- Doodle draws curls wherever she likes. In the west she usually opens with one around the cowlick,
+  since the first stroke's whim comes from the same random numbers as the morning. But a rare morning
+  is drawn again, as with seed 2137, and then her curl may miss the cowlick.
 - The great cowlick starts alone in the west, and the west makes the first stroke.
 - A comb near the border reaches over it, though its keeper doesn't.
 - Hair settles as the day goes on: it leans toward its neighbors, loosens, and creeps back toward a

@@ -54,6 +54,30 @@ test "time outranks wins, either side can win, and names can come in any order" 
   })
 }
 
+test "Doodle scores as ever on the morning when she doesn't curl around the cowlick"
+    with scenarios {
+  with_tool(() => {
+    expect run_command("--seed 2137 doodle echo") == CommandResult {
+      stdout: """
+        Minutes smooth, west-east. A star marks the winner.
+        West \\ East  Echo      Doodle
+        Echo         -         *325-245
+        Doodle       *300-275  -
+
+        Standings after 2 matches
+           Keeper   Smooth  Won  Lost  Habit
+        1  Echo    10h 00m    1     1  copies the last stroke
+        2  Doodle   9h 05m    1     1  draws curls wherever she likes
+
+        The closest match was Doodle (west) against Echo (east).
+        Doodle won by 25 minutes, after 24 passes of the cowlick.
+        Its replay is in cowlick.svg.
+
+        """,
+    }
+  })
+}
+
 test "a keeper can't play alone, and a stranger can't play" with scenarios {
   with_tool(() => {
     alone = "cowlick: name at least two different keepers (see --help)\n"

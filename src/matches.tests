@@ -11,6 +11,14 @@ test "dawn finds it alone even where these seeds first put it, on hairs that wou
   expect dawn.cowlicks.map(found => (found.kind, found.half)) == [(:great, :west)]
 }
 
+test "Doodle's opening curl is centered on the cowlick, unless the morning was drawn again" {
+  (seed, is_centered) = each((each(1..=3), true), (each(2137, 2346, 13130), false))
+  played = play(versus(:doodle, :echo), seed)
+  path = played.strokes[0].path
+  cowlick = Half.west.to_map(played.frames[0].cowlicks[0].at)
+  expect ((path[0].mix(path[legs_per_stroke], 0.5) - cowlick).length() < 0.1) == is_centered
+}
+
 test "the keepers take turns, west first" {
   played = play(versus(:wisp, :esther), 1)
   for turn, stroke in played.strokes {
