@@ -1,10 +1,7 @@
 # Notes
 
 ## Open questions about the spec
-- Should `against sage` be true against a guest whose only rule is `always: like sage`? The ticket
-  for `against` has it true only against Sage herself. But that guest would then meet other strokes
-  than Sage does, and score differently, which rule 9 forbids. So for now it's true against such a
-  twin too, and likewise for each of the seven. To have it otherwise, rule 9 needs an exception.
+None.
 
 ## Rules that must always hold
 1. The planet always totals two, counting a whorl as +1, a parting as -1 and the great cowlick as
@@ -68,8 +65,9 @@
   and a rule may repeat a word or have words that are never true together.
 - A habit's characters are Unicode code points, and the spaces inside it are kept. U+FFFE and U+FFFF
   are refused along with the control characters, since no SVG can hold them.
-- A twin has one rule with one move. `against sage` is false against any other guest, even one who
-  has `always: like sage, like sage`, or a rule that's never followed before `always: like sage`.
+- `against sage` is true against a guest whose only rule is `always: like sage`, and likewise for each
+  of the seven. It's false against any other guest, even one who has `always: like sage, like sage`,
+  or a rule that's never followed before `always: like sage`.
 - If a guest has no `always` and also a faulty move, their keeper's line is reported, being earlier.
   But if the words of one of their rules can't be read, as in `alwys:` or `against bob:`, that line is
   reported, since it may be the `always` that they meant.
