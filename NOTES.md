@@ -61,8 +61,9 @@ None.
   which leaves room for it above a keeper who sits at the north pole.
 - A viewer that can't animate shows the replay's last scene.
 - A guest's color depends on their opponent. Their name and habit are squeezed to fit the scoreboard.
-- In a guests' file, only names may be in any case. Tabs count as spaces, a comment may be indented,
-  and a rule may repeat a word or have words that are never true together.
+- In a guests' file, only names may be in any case. A comment may be indented, and a rule may repeat
+  a word or have words that are never true together.
+- A tab counts as a space, except inside a habit, where it's refused as a control character.
 - A habit's characters are Unicode code points, and the spaces inside it are kept. U+FFFE and U+FFFF
   are refused along with the control characters, since no SVG can hold them.
 - `against sage` is true against a guest whose only rule is `always: like sage`, and likewise for each
