@@ -660,3 +660,163 @@ test "the help mentions guests" with scenarios {
     expect run_command("--help").stdout.contains("--guests FILE")
   })
 }
+
+test "a seed may be negative, and a keeper who's named twice, in any case, enters once"
+    with scenarios {
+  with_tool(() => {
+    expect run_command("--seed -7 -o day.svg WISP doodle Wisp Esther") == CommandResult {
+      stdout: """
+        Minutes smooth, west-east. A star marks the winner.
+        West \\ East  Esther   Doodle    Wisp
+        Esther       -        *540-100  *660-60
+        Doodle       45-555*  -         *595-25
+        Wisp         0-715*   0-685*    -
+
+        Standings after 6 matches
+           Keeper   Smooth  Won  Lost  Habit
+        1  Esther  41h 10m    4     0  always brushes east
+        2  Doodle  23h 45m    2     2  draws curls wherever she likes
+        3  Wisp     1h 25m    0     4  barely touches a hair
+
+        The closest match was Esther (west) against Doodle (east).
+        Esther won by 440 minutes, after 7 passes of the cowlick.
+        Its replay is in day.svg.
+
+        """,
+    }
+  })
+}
+
+test "an option's value may follow an equals sign, and the same command gives the same bytes"
+    with scenarios {
+  with_tool(() => {
+    command = "mary wisp --seed=5 --out=day.svg"
+    first = run_command(command)
+    expect first == CommandResult {
+      stdout: """
+        Minutes smooth, west-east. A star marks the winner.
+        West \\ East  Mary     Wisp
+        Mary         -        *265-265
+        Wisp         75-455*  -
+
+        Standings after 2 matches
+           Keeper   Smooth  Won  Lost  Habit
+        1  Mary    12h 00m    2     0  combs the last stroke backward
+        2  Wisp     5h 40m    0     2  barely touches a hair
+
+        The closest match was Mary (west) against Wisp (east).
+        They tied on 4h 25m, and Mary won for being smooth last, after 15 passes of the cowlick.
+        Its replay is in day.svg.
+
+        """,
+    }
+
+    saved = read_file("day.svg") else panic("the replay wasn't saved")
+    expect run_command(command) == first and read_file("day.svg") == saved
+  })
+}
+
+test "a file may be written with tabs and CR LF, and a habit keeps its spaces" with scenarios {
+  with_tool(() => {
+    write_file(
+      "guests.txt",
+      "# Written with tabs and CR LF.\r\n"
+        + "keeper\tUna:\tcombs  up, then across\r\n"
+        + "\t# She rests while she leads.\r\n"
+        + "\tahead\tsmooth:\tlight 0 0 to 0 0\r\n"
+        + "\tagainst\tDOODLE behind :\tlike\tSage\r\n"
+        + "\talways:\tfirm\t0 -70 to 0 70 ,firm -50 0 to 50 0\tat tuft\r\n",
+    )
+
+    expect run_command("--guests guests.txt --seed 11 una doodle chase") == CommandResult {
+      stdout: """
+        Minutes smooth, west-east. A star marks the winner.
+        West \\ East  Chase     Una       Doodle
+        Chase        -         245-280*  *275-220
+        Una          *260-245  -         270-270*
+        Doodle       110-415*  220-360*  -
+
+        Standings after 6 matches
+           Keeper   Smooth  Won  Lost  Habit
+        1  Chase   19h 40m    2     2  chases the nearest tuft
+        2  Una     19h 30m    3     1  combs  up, then across
+        3  Doodle  13h 40m    1     3  draws curls wherever she likes
+
+        The closest match was Una (west) against Doodle (east).
+        They tied on 4h 30m, and Doodle won for being smooth last, after 16 passes of the cowlick.
+        Its replay is in cowlick.svg.
+
+        """,
+    }
+  })
+}
+
+test "a tab inside a habit is refused" with scenarios {
+  with_tool(() => {
+    write_file(
+      "guests.txt",
+      """
+        keeper Ann: combs north
+          always: firm 0 -60 to 0 60
+        keeper Bo: combs\teast
+          always: firm -60 0 to 60 0
+        """,
+    )
+
+    problem = "a habit can't have a control character, U+FFFE or U+FFFF"
+    expect run_command("--guests guests.txt")
+      == CommandResult { exit_code: 2, stderr: "cowlick: guests.txt:3: {problem}\n" }
+  })
+}
+
+test "a missing `always` is reported before a faulty move" with scenarios {
+  with_tool(() => {
+    write_file(
+      "guests.txt",
+      """
+        # No last rule, and a faulty move.
+        keeper Bo: is in a hurry
+          behind: like echo
+          ahead: firm 0 0 to 200 0
+        keeper Ann: combs north
+          always: firm 0 -60 to 0 60
+        """,
+    )
+
+    problem = "Bo needs a last rule, `always`"
+    expect run_command("--guests guests.txt")
+      == CommandResult { exit_code: 2, stderr: "cowlick: guests.txt:2: {problem}\n" }
+  })
+}
+
+test "a faulty move is reported before a misspelled `always` below it" with scenarios {
+  with_tool(() => {
+    write_file(
+      "guests.txt",
+      """
+        # A faulty move, and then a misspelled last rule.
+        keeper Bo: is in a hurry
+          behind: like echo
+          ahead: firm 0 0 to 200 0
+          alwys: like sage
+        """,
+    )
+
+    problem = "`200` isn't a whole number from -100 to 100"
+    expect run_command("--guests guests.txt")
+      == CommandResult { exit_code: 2, stderr: "cowlick: guests.txt:4: {problem}\n" }
+  })
+}
+
+test "a guests' file that can't be read comes before a mistake in the names or in --out"
+    with scenarios {
+  with_tool(() => {
+    write_file("letter.txt", "Dear Bo,\n")
+    expect run_command("--guests missing.txt --out letter.txt nobody") == CommandResult {
+      exit_code: 1,
+      stderr: "cowlick: \"missing.txt\": no such file or folder\n",
+    }
+
+    expect read_file("letter.txt") == "Dear Bo,\n"
+  })
+}
