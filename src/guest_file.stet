@@ -14,6 +14,13 @@ fn Entry.mistake(self, problem: Str) -> Mistake { Mistake { line: @line, problem
 
 fn Entry.is_keeper(self) -> Bool { @words.first() == "keeper" }
 
+// A rule whose words have been read, and whose moves haven't yet.
+data Draft { entry: read Entry, conditions: List<Condition>, moves: Str }
+
+// A guest's rules, as far as the first that is `always` or may have been meant to be.
+data Outline { conditional: List<Draft>, last: LastRule }
+type LastRule = always(Draft) | unreadable(Mistake)
+
 // Fails with the file's first mistake.
 pub fn parse(file: Str) -> List<Guest> {
   claim if succeeds {
@@ -30,12 +37,7 @@ pub fn parse(file: Str) -> List<Guest> {
 
     below = entries[start + 1..]
     rule_count = below.find_where(entry => entry.is_keeper()) else below.size
-    name = name_in(heading, found)
-    habit = habit_in(heading)
-    (rules, always) =
-      rules_in(below[..rule_count]) else fail heading.mistake("{name} needs a last rule, `always`")
-
-    found.push(Guest { number: u8(found.size), name, habit, rules, always })
+    found.push(guest_in(heading, below[..rule_count], found))
     start += 1 + rule_count
   }
 
@@ -54,8 +56,34 @@ fn entries_of(file: Str) -> List<Entry> {
   entries
 }
 
+// Mistakes are looked for in the order of the lines that they're reported at. A missing `always` is
+// reported at the keeper's line, so the rules are outlined before any of their moves is read.
+fn guest_in(heading: Entry, below: [Entry], earlier: [Guest]) -> Guest {
+  require earlier.size < most_guests
+
+  claim if succeeds { result.number == earlier.size }
+
+  after_name = heading.after_colon else fail heading.mistake("expected `keeper NAME: HABIT`")
+  name = name_in(heading, earlier)
+  habit = habit_in(after_name.trim(), heading)
+  outline = outline_of(below) else fail heading.mistake("{name} needs a last rule, `always`")
+  rules =
+    outline.conditional.map(rule => Rule { conditions: rule.conditions, moves: moves_in(rule) })
+  always = match outline.last {
+    :always(rule) => moves_in(rule)
+    :unreadable(mistake) => fail mistake
+  }
+
+  if below.get(rules.size + 1) is some(extra) {
+    fail extra.mistake(
+      "`always` has to be a guest's last rule, so only `keeper NAME: HABIT` can follow it"
+    )
+  }
+
+  Guest { number: u8(earlier.size), name, habit, rules, always }
+}
+
 fn name_in(heading: Entry, earlier: [Guest]) -> Name {
-  if heading.after_colon is none { fail heading.mistake("expected `keeper NAME: HABIT`") }
   name = Name.of(heading.words[1..].join(" "))
     else fail heading.mistake("a name has to be 1 to {guests.longest_name} English letters")
 
@@ -71,8 +99,7 @@ fn resident_named(name: Str) -> Resident? {
   Resident.all.first_where(resident => resident.title.equals_no_case_ascii(name))
 }
 
-fn habit_in(heading: Entry) -> Habit {
-  text = (heading.after_colon else panic("the name ended at a colon")).trim()
+fn habit_in(text: Str, heading: Entry) -> Habit {
   if not guests.can_be_shown(text) {
     fail heading.mistake("a habit can't have a control character, U+FFFE or U+FFFF")
   }
@@ -81,35 +108,33 @@ fn habit_in(heading: Entry) -> Habit {
     else fail heading.mistake("a habit has to be 1 to {guests.longest_habit} characters")
 }
 
-// One guest's rules, and the moves of their `always`. It's none if nothing could be that last rule,
-// which is a mistake on an earlier line than any of these.
-fn rules_in(entries: [Entry]) -> (List<Rule>, Moves)? {
-  conditions = entries.map(entry => conditions_in(entry))
-  last = try conditions.find_where(each => each is none)
+// It's none if every rule has conditions, so that `always` is surely missing. A rule whose words
+// can't be read, such as `alwys`, may be the one that was meant, and so it's blamed instead.
+fn outline_of(entries: [Entry]) -> Outline? {
+  var conditional = List<Draft>()
+  for entry in entries {
+    rule = draft_of(entry) catch mistake {
+      return Outline { conditional, last: :unreadable(mistake) }
+    }
 
-  var rules = List<Rule>()
-  for i, entry in entries[..last] {
-    words = conditions[i] else panic("it comes before the first that's none")
-    rules.push(Rule { conditions: words, moves: moves_in(entry) })
+    if rule.conditions.is_empty() { return Outline { conditional, last: :always(rule) } }
+    conditional.push(rule)
   }
 
-  always = always_in(entries[last])
-  if entries.get(last + 1) is some(extra) {
-    fail extra.mistake(
-      "`always` has to be a guest's last rule, so only `keeper NAME: HABIT` can follow it"
-    )
+  none
+}
+
+// Only `always` gives a draft that has no conditions.
+fn draft_of(entry: Entry) -> Draft {
+  if entry.after_colon is some(moves) and not entry.words.is_empty() {
+    return Draft { entry, conditions: conditions_in(entry), moves }
   }
 
-  (rules, always)
+  fail entry.mistake("expected a rule, as in `always: like sage`")
 }
 
-fn conditions_in(rule: Entry) -> List<Condition>? {
-  if rule.words.is_empty() or rule.after_colon is none or rule.words.has("always") { return none }
-  read_words(rule) catch _ { return none }
-}
-
-// Fails at the first word that can't be read. `always` can be, but sets no condition.
-fn read_words(rule: Entry) -> List<Condition> {
+// A word that can't be read is reported before an `always` that isn't alone.
+fn conditions_in(rule: Entry) -> List<Condition> {
   var conditions = List<Condition>(), at = 0
   while rule.words.get(at) is some(word) {
     match word {
@@ -128,6 +153,10 @@ fn read_words(rule: Entry) -> List<Condition> {
     at += 1
   }
 
+  if rule.words.size > 1 and rule.words.has("always") {
+    fail rule.mistake("`always` has to stand alone")
+  }
+
   conditions
 }
 
@@ -136,22 +165,8 @@ fn rival(next_word: Str?, rule: Entry) -> Resident {
   resident_named(name) else fail rule.mistake("`against` takes one of the seven, and not `{name}`")
 }
 
-// A rule that has no conditions has to be `always`, alone.
-fn always_in(rule: Entry) -> Moves {
-  if rule.words.is_empty() or rule.after_colon is none {
-    fail rule.mistake("expected a rule, as in `always: like sage`")
-  }
-
-  _ = read_words(rule)
-  if rule.words.size > 1 { fail rule.mistake("`always` has to stand alone") }
-  moves_in(rule)
-}
-
-fn moves_in(rule: Entry) -> Moves {
-  listed = rule.after_colon else panic("a rule has a colon")
-  var moves = List<Move>()
-  for move in listed.split(',') { moves.push(move_in(move.words().list(), rule)) }
-  moves
+fn moves_in(rule: Draft) -> Moves {
+  rule.moves.split(',').map(move => move_in(move.words().list(), rule.entry))
 }
 
 fn move_in(words: [Str], rule: Entry) -> Move {

@@ -130,6 +130,7 @@ test fault_in {
   "Ahead: like sage"                          => "3: `Ahead` isn't smooth, tufted, ahead, behind, against or always"
   "ahead always: like sage"                   => "3: `always` has to stand alone"
   "always always: like sage"                  => "3: `always` has to stand alone"
+  "always soon: like sage"                    => "3: `soon` isn't smooth, tufted, ahead, behind, against or always"
   "ahead: like Bo"                            => "3: `like` takes one of the seven, and not `Bo`"
   "ahead: firm 0 0 to 101 0"                  => "3: `101` isn't a whole number from -100 to 100"
   "ahead: firm 0 -101 to 0 0"                 => "3: `-101` isn't a whole number from -100 to 100"
@@ -180,6 +181,7 @@ test refusal {
   "keeper Bo: x\nahead: like nobody"        => "1: Bo needs a last rule, `always`"
   "keeper Bo: x\nagainst sage: like nobody" => "1: Bo needs a last rule, `always`"
   "keeper Bo: x\nagainst Al: like echo"     => "2: `against` takes one of the seven, and not `Al`"
+  "keeper Bo: x\nalways: like Al\nahead: like echo" => "2: `like` takes one of the seven, and not `Al`"
   "keeper Bo: x\nalwys: like echo"          => "2: `alwys` isn't smooth, tufted, ahead, behind, against or always"
   "keeper Bo: x\nahead: like Al\nalwys: like echo" => "2: `like` takes one of the seven, and not `Al`"
 }
