@@ -11,7 +11,7 @@ fn straight(touch: Touch, ends: [Coordinate; 4], is_at_tuft: Bool = false) -> Mo
   :straight(Line { touch, from, to, is_at_tuft })
 }
 
-test "the ticket's guest is read" {
+test "a guest's name, habit, rules and moves are read" {
   [guest] = parse(nora) else panic("there's one guest")
   expect guest == Guest {
     number: 0,

@@ -65,7 +65,7 @@ test "a tuft over the border is measured from, and then each step is pulled in" 
   expect steps(line((-80, 0), (0, 0), true), view) == "40 0, 60 0, 80 0, 97 0, 97 0"
 }
 
-// The ticket's words, with none of the program's helpers. A step is in hundredths of the map.
+// README.md's rules, with none of the program's helpers. A step is in hundredths of the map.
 fn called_for(who: Guest, played: Match, turn: Int) -> (Touch, List<(F64, F64)>)? {
   (mine, inward) = if turn % 2 == 0 { (Half.west, -1.0) } else { (Half.east, 1.0) }
   var my_time = 0, their_time = 0
