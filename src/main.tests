@@ -1,9 +1,13 @@
-// These tests run the real main on a simulated machine.
+// These tests run the real main on a simulated machine, and cover the results and the command line.
+// The rest are in main_guests.tests, main_guest_file.tests and main_saving.tests.
 import server/scenarios { CommandResult, read_file, run_command, write_file }
 
+// A good guests' file.
 pub const ann = "keeper Ann: combs north\n  always: firm 0 -60 to 0 60\n"
 
 pub fn with_tool(scene: fn()) { scenarios.run(main, autostart: false, scene) }
+
+// The results.
 
 test "two keepers play from both sides, and the standings are printed" with scenarios {
   with_tool(() => {
@@ -55,8 +59,7 @@ test "time outranks wins, either side can win, and names can come in any order" 
   })
 }
 
-test "Doodle scores as ever on the morning when she doesn't curl around the cowlick"
-    with scenarios {
+test "a tournament is played in full on a morning that had to be drawn again" with scenarios {
   with_tool(() => {
     expect run_command("--seed 2137 doodle echo") == CommandResult {
       stdout: """
@@ -79,59 +82,7 @@ test "Doodle scores as ever on the morning when she doesn't curl around the cowl
   })
 }
 
-test "a keeper can't play alone, and a stranger can't play" with scenarios {
-  with_tool(() => {
-    alone = "cowlick: name at least two different keepers (see --help)\n"
-    expect run_command("echo") == CommandResult { exit_code: 2, stderr: alone }
-    expect run_command("echo echo") == CommandResult { exit_code: 2, stderr: alone }
-    expect run_command("echo bob").exit_code == 2
-    expect run_command("--seed soon").exit_code == 2
-  })
-}
-
-test "an option that's given twice is refused, and nothing is saved" with scenarios {
-  with_tool(() => {
-    (options, name) = each(
-      ("--guests one.txt --guests two.txt", "--guests"),
-      ("--guests one.txt --guests two.txt --out one.txt", "--guests"),
-      ("--guests=one.txt ann echo --guests one.txt", "--guests"),
-      ("--seed 2 echo mary --seed=2", "--seed"),
-      ("--seed 1 --seed 3", "--seed"),
-      ("--out day.svg --out day.svg", "--out"),
-      ("-o day.svg --out cowlick.svg", "--out"),
-      ("--out=day.svg -ocowlick.svg", "--out"),
-      ("-o day.svg -o day.svg", "--out"),
-    )
-
-    write_file("one.txt", ann)
-    write_file("two.txt", "keeper Bo: combs east\n  always: firm -60 0 to 60 0\n")
-    expect run_command(options)
-      == CommandResult { exit_code: 2, stderr: "cowlick: {name} was given twice (see --help)\n" }
-    expect read_file("one.txt") == ann
-    expect read_file("cowlick.svg") is none and read_file("day.svg") is none
-  })
-}
-
-test "a name in two cases is one keeper, and a stranger is told who there is" with scenarios {
-  with_tool(() => {
-    write_file("guests.txt", "keeper Ann: is fine\nalways: like chase")
-    alone = "cowlick: name at least two different keepers (see --help)\n"
-    expect run_command("--guests guests.txt {each("ann", "ANN ann", "Echo echo")}")
-      == CommandResult { exit_code: 2, stderr: alone }
-
-    everyone = "esther, chase, echo, wisp, mary, doodle, sage, ann"
-    expect run_command("--guests guests.txt ann echo bob") == CommandResult {
-      exit_code: 2,
-      stderr: "cowlick: KEEPER has to be one of {everyone} (see --help)\n",
-    }
-  })
-}
-
-test "the help mentions guests" with scenarios {
-  with_tool(() => {
-    expect run_command("--help").stdout.contains("--guests FILE")
-  })
-}
+// Who enters.
 
 test "a seed may be negative, and a keeper who's named twice, in any case, enters once"
     with scenarios {
@@ -159,6 +110,33 @@ test "a seed may be negative, and a keeper who's named twice, in any case, enter
   })
 }
 
+test "a keeper can't play alone, and a stranger can't play" with scenarios {
+  with_tool(() => {
+    alone = "cowlick: name at least two different keepers (see --help)\n"
+    expect run_command("echo") == CommandResult { exit_code: 2, stderr: alone }
+    expect run_command("echo echo") == CommandResult { exit_code: 2, stderr: alone }
+    expect run_command("echo bob").exit_code == 2
+    expect run_command("--seed soon").exit_code == 2
+  })
+}
+
+test "a name in two cases is one keeper, and a stranger is told who there is" with scenarios {
+  with_tool(() => {
+    write_file("guests.txt", "keeper Ann: is fine\nalways: like chase")
+    alone = "cowlick: name at least two different keepers (see --help)\n"
+    expect run_command("--guests guests.txt {each("ann", "ANN ann", "Echo echo")}")
+      == CommandResult { exit_code: 2, stderr: alone }
+
+    everyone = "esther, chase, echo, wisp, mary, doodle, sage, ann"
+    expect run_command("--guests guests.txt ann echo bob") == CommandResult {
+      exit_code: 2,
+      stderr: "cowlick: KEEPER has to be one of {everyone} (see --help)\n",
+    }
+  })
+}
+
+// The options.
+
 test "an option's value may follow an equals sign, and the same command gives the same bytes"
     with scenarios {
   with_tool(() => {
@@ -185,5 +163,34 @@ test "an option's value may follow an equals sign, and the same command gives th
 
     saved = read_file("day.svg") else panic("the replay wasn't saved")
     expect run_command(command) == first and read_file("day.svg") == saved
+  })
+}
+
+test "an option that's given twice is refused, and nothing is saved" with scenarios {
+  with_tool(() => {
+    (options, name) = each(
+      ("--guests one.txt --guests two.txt", "--guests"),
+      ("--guests one.txt --guests two.txt --out one.txt", "--guests"),
+      ("--guests=one.txt ann echo --guests one.txt", "--guests"),
+      ("--seed 2 echo mary --seed=2", "--seed"),
+      ("--seed 1 --seed 3", "--seed"),
+      ("--out day.svg --out day.svg", "--out"),
+      ("-o day.svg --out cowlick.svg", "--out"),
+      ("--out=day.svg -ocowlick.svg", "--out"),
+      ("-o day.svg -o day.svg", "--out"),
+    )
+
+    write_file("one.txt", ann)
+    write_file("two.txt", "keeper Bo: combs east\n  always: firm -60 0 to 60 0\n")
+    expect run_command(options)
+      == CommandResult { exit_code: 2, stderr: "cowlick: {name} was given twice (see --help)\n" }
+    expect read_file("one.txt") == ann
+    expect read_file("cowlick.svg") is none and read_file("day.svg") is none
+  })
+}
+
+test "the help mentions guests" with scenarios {
+  with_tool(() => {
+    expect run_command("--help").stdout.contains("--guests FILE")
   })
 }
