@@ -71,26 +71,6 @@ They tied on 5h 10m, and Esther won for being smooth last, after 32 passes of th
 Its replay is in cowlick.svg.
 END
 
-# The replay isn't saved over the guests' file, by any path that leads to it.
-mkdir folder
-cp guests.txt before
-ln -s guests.txt symbolic
-ln -s .. folder/up
-ln guests.txt hard
-expect_refusal() {
-  status=0
-  "$PROGRAM" --guests "$1" --out "$2" north sage > printed 2> complaint || status=$?
-  test "$status" -eq 2
-  test ! -s printed
-  grep -qF "cowlick: $1: the replay would be saved over the guests' file" complaint
-  cmp before guests.txt
-}
-
-for path in "$PWD/guests.txt" folder/../guests.txt folder/up/guests.txt symbolic hard; do
-  expect_refusal guests.txt "$path"
-  expect_refusal "$path" guests.txt
-done
-
 # The most guests, each with 50,000 rules that never apply. They change no match among the seven.
 for name in A B C D E F G H; do
   echo "keeper $name: has a great many rules"

@@ -2,12 +2,20 @@
 # Saves the built program's replay over each kind of thing that a path can lead to.
 set -eu
 
-# Saves to $1, and expects the exit code $2. Results are printed only on success.
-save_to() {
+# Expects the exit code $1 from a run with the other arguments. Results are printed only on success.
+expect_exit() {
+  expected=$1
+  shift
   status=0
-  timeout 60 "$PROGRAM" echo mary --out "$1" > printed 2> complaint || status=$?
-  test "$status" -eq "$2"
-  if [ "$2" -eq 0 ]; then test -s printed; else test ! -s printed; grep -qF "$1" complaint; fi
+  timeout 60 "$PROGRAM" "$@" > printed 2> complaint || status=$?
+  test "$status" -eq "$expected"
+  if [ "$expected" -eq 0 ]; then test -s printed; else test ! -s printed; fi
+}
+
+# Saves to $1, and expects the exit code $2. A complaint has to name the path.
+save_to() {
+  expect_exit "$2" echo mary --out "$1"
+  if [ "$2" -ne 0 ]; then grep -qF "$1" complaint; fi
 }
 
 save_to new.svg 0
@@ -20,6 +28,7 @@ ln -s .. folder/up
 ln -s file symbolic
 ln -s symbolic chain
 
+# Only an empty file or a replay is replaced, by any path that leads to it.
 for path in file "$PWD/file" folder/up/file symbolic chain; do
   for before in empty older.svg; do
     cp "$before" file
@@ -38,6 +47,24 @@ done
 ln text hard
 save_to hard 2
 test hard -ef text
+
+# The replay isn't saved over the guests' file, however either path is spelled.
+printf 'keeper North: always brushes north\n  always: firm 0 -60 to 0 60\n' > guests.txt
+cp guests.txt guests-before
+ln -s guests.txt guests-symbolic
+ln guests.txt guests-hard
+
+# Reads the guests from $1, and tries to save to $2.
+expect_guests_kept() {
+  expect_exit 2 --guests "$1" --out "$2" north sage
+  grep -qF "cowlick: $1: the replay would be saved over the guests' file" complaint
+  cmp guests-before guests.txt
+}
+
+for path in "$PWD/guests.txt" folder/../guests.txt folder/up/guests.txt guests-symbolic guests-hard; do
+  expect_guests_kept guests.txt "$path"
+  expect_guests_kept "$path" guests.txt
+done
 
 # These are far too large to read whole, but take no room on the disk.
 cp older.svg huge.svg
