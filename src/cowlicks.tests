@@ -5,6 +5,7 @@ import ./coat { Coat }
 import ./globe { at_latitude, degrees_between }
 import ./lineups { versus }
 import ./matches
+import ./stand_ins { cowlick_at }
 
 fn has_near(found: [Cowlick], kind: Kind, at: Point) -> Bool {
   found.any(cowlick => cowlick.kind == kind and degrees_between(cowlick.at, at) < 8.0)
@@ -41,9 +42,7 @@ test "the great cowlick is found where it was put, and the other half is smooth"
 
 test "two whorls gather only if they're close, and on one half" {
   (longitude, do_gather) = each((40.0, true), (42.0, false), (-5.0, false))
-  whorls = [at_latitude(0.0, 5.0), at_latitude(0.0, longitude)].map(at => {
-    Cowlick { kind: :whorl, half: globe.half_at(at), at, eyes: [0, 0] }
-  })
+  whorls = [at_latitude(0.0, 5.0), at_latitude(0.0, longitude)].map(at => cowlick_at(:whorl, at))
 
   expect nearest_whorls(whorls) == if do_gather { (0, 1) } else { none }
 }

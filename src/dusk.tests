@@ -5,6 +5,7 @@ import ./lineups { guest, versus }
 import ./matches { Sides }
 import ./planet { PatchId, patch_count, planet }
 import ./replay
+import ./stand_ins { cowlick_at }
 import ./viewer { Bounds }
 
 test "the loser ends beside a real tuft, facing it, and the winner ends well away at home" {
@@ -94,7 +95,7 @@ fn guest_like(resident: Resident, name: Name) -> Keeper {
 fn tufts_everywhere() -> List<Cowlick> {
   pole = globe.at_latitude(90.0, 0.0)
   List.filled_by(patch_count, id => whorl_on(id))
-    + Half.all.map(half => Cowlick { kind: :great, half, at: pole, eyes: [0, 0] })
+    + Half.all.map(half => Cowlick { ..cowlick_at(:great, pole), half })
 }
 
 test "wherever the tuft is, and whatever the hat, the caption is above it and both keepers" {

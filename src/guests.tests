@@ -1,21 +1,9 @@
 import random
-import vectors { vec3 }
-import ./coat { Coat }
-import ./cowlicks { Cowlick }
 import ./globe { Half }
 import ./keepers { Keeper }
 import ./lineups { guest, versus }
 import ./matches { Match, Sides }
-
-fn view_of(half: Half, tufts: [Spot], lead: Int = 0, strokes_made: Size = 0) -> View {
-  whorls = tufts.map(tuft => {
-    at = half.to_globe(tuft)
-    Cowlick { kind: :whorl, half: globe.half_at(at), at, eyes: [0, 0] }
-  })
-
-  coat = Coat.with_great_cowlick(vec3(0.0, -1.0, 0.0), vec3(0.0, 0.0, 1.0))
-  View { half, coat, cowlicks: whorls, last_stroke: none, lead, strokes_made, opponent: none }
-}
+import ./stand_ins { view_of }
 
 // Which of some rules is followed. Each is like another resident, to tell them apart.
 fn followed(is_smooth: Bool, lead: Int) -> Move {

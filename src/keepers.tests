@@ -2,18 +2,9 @@ import vectors { vec3 }
 import ./angles
 import ./guests { Rule }
 import ./lineups { guest }
+import ./stand_ins { view_of }
 
 type Tenths = Int where -13 <= it <= 13
-
-fn view_of(half: Half, tufts: [Spot], last_stroke: Stroke? = none) -> View {
-  whorls = tufts.map(tuft => {
-    at = half.to_globe(tuft)
-    Cowlick { kind: :whorl, half: globe.half_at(at), at, eyes: [0, 0] }
-  })
-
-  coat = Coat.with_great_cowlick(vec3(0.0, -1.0, 0.0), vec3(0.0, 0.0, 1.0))
-  View { half, coat, cowlicks: whorls, last_stroke, strokes_made: 0, lead: 0, opponent: none }
-}
 
 fn choice(keeper: Resident, view: View, seed: Int = 0) -> Stroke {
   var whim = random.new(seed)

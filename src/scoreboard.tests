@@ -1,4 +1,5 @@
 import ./lineups { guest }
+import ./stand_ins { cowlick_at }
 import ./viewer
 
 test time_of_day {
@@ -8,12 +9,7 @@ test time_of_day {
 }
 
 fn counted(kinds: [Kind]) -> Text {
-  count_out(kinds.map(kind => Cowlick {
-    kind,
-    half: :west,
-    at: globe.at_latitude(0.0, -90.0),
-    eyes: [0, 0],
-  }))
+  count_out(kinds.map(kind => cowlick_at(kind, globe.at_latitude(0.0, -90.0))))
 }
 
 test counted {

@@ -1,9 +1,9 @@
 import ./lineups { versus }
+import ./stand_ins { cowlick_at }
 import ./viewer { slide_at }
 
 fn on_equator(kind: Kind, longitude: F64) -> Cowlick {
-  at = globe.at_latitude(0.0, longitude)
-  Cowlick { kind, half: globe.half_at(at), at, eyes: [0, 0] }
+  cowlick_at(kind, globe.at_latitude(0.0, longitude))
 }
 
 test "a whorl slides to the nearest whorl, or into the great cowlick" {
