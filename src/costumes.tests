@@ -1,6 +1,4 @@
-import ./lineups { guest }
-
-fn nora() -> Keeper { :guest(Frozen.of(guest([:like(:sage)]))) }
+import ./lineups { twin_of }
 
 // How far apart two colors are, with red, green and blue each from 0 to 255.
 fn distance(a: Str, b: Str) -> Int {
@@ -12,10 +10,11 @@ fn channel(color: Str, at: Int) -> Int {
 }
 
 test "a guest's color is far from any opponent's, and from the scoreboard's" {
-  opponent = each(Resident.all.map(resident => Keeper.resident(resident)) + [nora()])
+  guest = twin_of(:sage)
+  opponent = each(Resident.all.map(resident => Keeper.resident(resident)) + [guest])
   (sides, half) = each(
-    (Sides { west: nora(), east: opponent }, Half.west),
-    (Sides { west: opponent, east: nora() }, Half.east),
+    (Sides { west: guest, east: opponent }, Half.west),
+    (Sides { west: opponent, east: guest }, Half.east),
   )
 
   expect distance(color_on(sides, half), color_on(sides, half.other())) > 180
@@ -23,8 +22,9 @@ test "a guest's color is far from any opponent's, and from the scoreboard's" {
 }
 
 test "a guest wears a hat that none of the seven does, in every pose" {
-  expect Resident.all.all(resident => hat(:resident(resident)) != hat(nora()))
-  for pose in [standing(nora(), orange), cheering(nora(), orange), sitting(nora(), orange)] {
-    expect pose.contains(hat(nora())) and pose.contains(orange)
+  guest = twin_of(:sage)
+  expect Resident.all.all(resident => hat(:resident(resident)) != hat(guest))
+  for pose in [standing(guest, orange), cheering(guest, orange), sitting(guest, orange)] {
+    expect pose.contains(hat(guest)) and pose.contains(orange)
   }
 }

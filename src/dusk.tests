@@ -1,7 +1,6 @@
 import ./costumes
-import ./guests { Guest, Name }
 import ./keepers { Keeper, Resident }
-import ./lineups { guest, versus }
+import ./lineups { twin_of, versus }
 import ./matches { Sides }
 import ./planet { PatchId, patch_count, planet }
 import ./replay
@@ -86,10 +85,6 @@ test "Sage's hat is below the caption on these days, when she sits by the north 
   expect bottom_of_caption(ending) < top_of_keeper(ending, :west)
 }
 
-fn guest_like(resident: Resident, name: Name) -> Keeper {
-  :guest(Frozen.of(Guest { ..guest([:like(resident)]), name }))
-}
-
 // A tuft on each patch, and on each half's north pole, which is the top of its map. The great
 // cowlick stands between two patches, and so may be higher than either.
 fn tufts_everywhere() -> List<Cowlick> {
@@ -99,7 +94,7 @@ fn tufts_everywhere() -> List<Cowlick> {
 }
 
 test "wherever the tuft is, and whatever the hat, the caption is above it and both keepers" {
-  everyone = Resident.all.map(resident => Keeper.resident(resident)) + [guest_like(:echo, "Nora")]
+  everyone = Resident.all.map(resident => Keeper.resident(resident)) + [twin_of(:echo)]
   who = each(everyone)
   outcome = scoring.judge(matches.play(Sides { west: who, east: who }, 1))
   tallest_tuft = viewer.top_of(tufts.definitions(), outline)
@@ -112,7 +107,7 @@ test "wherever the tuft is, and whatever the hat, the caption is above it and bo
 }
 
 test "the widest names and a tie fit in the picture, in two lines that aren't small or crowded" {
-  sides = Sides { west: guest_like(:mary, "WWWWWWWWWW"), east: guest_like(:wisp, "WWWWWWWWWM") }
+  sides = Sides { west: twin_of(:mary, "WWWWWWWWWW"), east: twin_of(:wisp, "WWWWWWWWWM") }
   played = matches.play(sides, 5)
   ending = Ending(played)
   expect report.verdict(ending.outcome)

@@ -1,7 +1,7 @@
 import random
 import ./globe { Half }
 import ./keepers { Keeper }
-import ./lineups { guest, versus }
+import ./lineups { as_keeper, guest, twin_of, versus }
 import ./matches { Match, Sides }
 import ./stand_ins { view_of }
 
@@ -132,17 +132,14 @@ fn expect_as_called_for(who: Guest, played: Match, turn: Int) {
 test "two guests make just the strokes that their rules call for, on their own halves" {
   seed = each(1..=6)
   players = [planner(seed), planner(-seed)]
-  played = matches.play(
-    Sides { west: :guest(Frozen.of(players[0])), east: :guest(Frozen.of(players[1])) },
-    seed,
-  )
+  played = matches.play(Sides { west: as_keeper(players[0]), east: as_keeper(players[1]) }, seed)
   for turn in 0..played.strokes.size { expect_as_called_for(players[turn % 2], played, turn) }
 }
 
-test "a guest does so against each of the seven too, from either side" {
+test "a guest makes the strokes that are called for against each of the seven, from either side" {
   rival = each(Resident.all)
   who = planner(Int(rival))
-  (me, them) = (Keeper.guest(Frozen.of(who)), Keeper.resident(rival))
+  (me, them) = (as_keeper(who), Keeper.resident(rival))
   (first, sides) = each((0, Sides { west: me, east: them }), (1, Sides { west: them, east: me }))
   played = matches.play(sides, 2)
   for turn in first..played.strokes.size by 2 { expect_as_called_for(who, played, turn) }
@@ -150,7 +147,7 @@ test "a guest does so against each of the seven too, from either side" {
 
 test "a guest who's always like a resident plays that resident's very match, from either side" {
   resident = each(Resident.all)
-  twin = Keeper.guest(Frozen.of(guest([:like(resident)])))
+  twin = twin_of(resident)
   (real, sides) = each(
     (versus(resident, :chase), Sides { west: twin, east: :resident(:chase) }),
     (versus(:chase, resident), Sides { west: :resident(:chase), east: twin }),
@@ -160,11 +157,11 @@ test "a guest who's always like a resident plays that resident's very match, fro
   expect played.strokes == expected.strokes and played.frames == expected.frames
 }
 
-test "so does a twin whose opponent has a plan for that resident" {
+test "a twin plays the resident's very match, even if the opponent has a plan for that resident" {
   resident = each(Resident.all)
-  (real, twin) = (Keeper.resident(resident), Keeper.guest(Frozen.of(guest([:like(resident)]))))
+  (real, twin) = (Keeper.resident(resident), twin_of(resident))
   plan = Rule { conditions: [:against(resident)], moves: [:like(:doodle)] }
-  rival = Keeper.guest(Frozen.of(guest([:like(:esther)], [plan])))
+  rival = as_keeper(guest([:like(:esther)], [plan]))
   (with_real, with_twin) = each(
     (Sides { west: real, east: rival }, Sides { west: twin, east: rival }),
     (Sides { west: rival, east: real }, Sides { west: rival, east: twin }),

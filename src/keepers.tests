@@ -1,7 +1,7 @@
 import vectors { vec3 }
 import ./angles
 import ./guests { Rule }
-import ./lineups { guest }
+import ./lineups { as_keeper, guest, twin_of }
 import ./stand_ins { view_of }
 
 type Tenths = Int where -13 <= it <= 13
@@ -115,7 +115,7 @@ fn deepest_tuft_after(stroke: Stroke, view: View) -> F64 {
 
 test "each of the seven is taken for themselves, and so is their twin" {
   resident = each(Resident.all)
-  keeper = each(Keeper.resident(resident), Keeper.guest(Frozen.of(guest([:like(resident)]))))
+  keeper = each(Keeper.resident(resident), twin_of(resident))
   expect keeper.taken_for() == resident
 }
 
@@ -128,5 +128,5 @@ test "no other guest is taken for one of the seven" {
     guest([:straight(guests.Line { touch: :firm, from: middle, to: middle, is_at_tuft: false })]),
   )
 
-  expect Keeper.guest(Frozen.of(other)).taken_for() is none
+  expect as_keeper(other).taken_for() is none
 }

@@ -1,5 +1,5 @@
 import ./guests { Guest, Habit }
-import ./lineups { guest }
+import ./lineups { as_keeper, guest }
 
 test "a verdict names the winner, and says how they won" (outcome: Outcome) {
   winner = if outcome.winner == :west { outcome.sides.west } else { outcome.sides.east }
@@ -16,7 +16,7 @@ test "the star is on the winner's side of the score" (outcome: Outcome) {
 
 test "the standings show a guest's habit as it was written" {
   habit: Habit = each("two  spaces, <b> & é", "\u{5e9}\u{200f}!", "\u{202b}embedded\u{202c}")
-  keeper = Keeper.guest(Frozen.of(Guest { ..guest([:like(:echo)]), habit }))
+  keeper = as_keeper(Guest { ..guest([:like(:echo)]), habit })
   expect standings_table([Standing { keeper, minutes: 65, wins: 10, losses: 0 }])
     == "   Keeper  Smooth  Won  Lost  Habit\n1  Nora    1h 05m   10     0  {habit}\n"
 }

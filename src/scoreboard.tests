@@ -1,4 +1,4 @@
-import ./lineups { guest }
+import ./lineups { twin_of }
 import ./stand_ins { cowlick_at }
 import ./viewer
 
@@ -20,7 +20,7 @@ test counted {
 }
 
 fn guest_words(half: Half, row: Row, text: Str) -> Text {
-  side_words(:guest(Frozen.of(guest([:like(:echo)]))), half, row, text)
+  side_words(twin_of(:echo), half, row, text)
 }
 
 test "a guest's words stay on their own side, however wide they are" {
