@@ -26,9 +26,11 @@ fn guest_words(half: Half, row: Row, text: Str) -> Text {
 test "a guest's words stay on their own side, however wide they are" {
   (half, row) = (each(Half.all), each(score_row, habit_row))
   drawn = guest_words(half, row, each("W", "i", "a", "世", "\u{fdfd}").repeat(each(1, 20, 33, 45)))
-  (x, length) = (viewer.number(drawn, "x"), viewer.number(drawn, "textLength"))
+  [x, length] = ["x", "textLength"].filter_map(attribute => viewer.number(drawn, attribute))
+    else panic("a guest's words have a place and a length")
   (left, right) = if half == :west { (0, 600 - row.gap) } else { (600 + row.gap, 1200) }
-  expect length > 0 and 2 * left <= 2 * x - length and 2 * x + length <= 2 * right
+  expect x == x.round() and length == length.round()
+  expect length > 0.0 and F64(left) <= x - length / 2.0 and x + length / 2.0 <= F64(right)
 }
 
 test "a guest's habit can't be taken for markup, and keeps its spaces" {

@@ -1,14 +1,21 @@
 // Reads drawings back, for the tests of the replay's parts.
 import ./film
 
-// The items of the first attribute that has this name.
-fn listed(svg: Str, attribute: Str) -> List<Text> {
-  (_, some(rest)) = svg.cut_text("{attribute}='") else panic("there's no such attribute")
-  rest.cut('\'').0.split(';').map(value => "{value}")
+// The value of the first attribute that has this name.
+fn value_of(svg: Str, attribute: Str) -> Str? { (try svg.cut_text(" {attribute}='").1).cut('\'').0 }
+
+pub fn number(svg: Str, attribute: Str) -> F64? { to_number(try value_of(svg, attribute)) }
+
+fn to_number(text: Str) -> F64 { text.to_float() else panic("it isn't a number") }
+
+fn numbers_in(text: Str) -> List<F64> {
+  text.replace("-", " -").words().map(word => to_number(word))
 }
 
-pub fn number(svg: Str, attribute: Str) -> Int {
-  listed(svg, attribute)[0].to_int() else panic("it isn't a whole number")
+// An animation's values or times, which have semicolons between them.
+fn listed(svg: Str, attribute: Str) -> List<Text> {
+  (value_of(svg, attribute) else panic("there's no such attribute")).split(';')
+    .map(item => "{item}")
 }
 
 // The first animation's value at each tick.
@@ -20,21 +27,10 @@ pub fn slide_at(svg: Str, tick: film.Tick) -> Text {
 }
 
 fn is_shown(slide: Str, tick: film.Tick) -> Bool {
-  cues_passed = listed(slide, "keyTimes").count(time => {
-    ((time.to_float() else panic("a time is a number")) * F64(film.last_tick)).round() <= F64(tick)
-  })
-
+  cue_ticks = listed(slide, "keyTimes").map(time => (to_number(time) * F64(film.last_tick)).round())
+  cues_passed = cue_ticks.count(cue_tick => cue_tick <= F64(tick))
   listed(slide, "values")[cues_passed - 1] == "inline"
 }
-
-// The value of an attribute, in the text of one tag.
-fn value_of(tag: Str, attribute: Str) -> Str? { (try tag.cut_text(" {attribute}='").1).cut('\'').0 }
-
-fn numbers_in(text: Str) -> List<F64> {
-  text.replace("-", " -").words().map(word => word.to_float() else panic("it isn't a number"))
-}
-
-fn amount(tag: Str, attribute: Str) -> F64? { numbers_in(try value_of(tag, attribute))[0] }
 
 // The least y that a drawing of groups, paths and circles may paint, outlines included.
 pub fn top_of(svg: Str, outline: F64) -> F64 {
@@ -46,14 +42,14 @@ pub fn top_of(svg: Str, outline: F64) -> F64 {
       drop += numbers_in(moved.trim_suffix(")"))[1]
     }
 
-    edge = drop - (amount(tag, "stroke-width") else outline) / 2.0
+    edge = drop - (number(tag, "stroke-width") else outline) / 2.0
     match tag.cut(' ').0.cut('>').0 {
       "g" => drops.push(drop)
       "/g" => _ = drops.pop()
       "path" => top = min(top, edge + top_of_path(value_of(tag, "d") else panic("a path has a d")))
       "circle" => {
-        radius = amount(tag, "r") else panic("a circle has a radius")
-        top = min(top, edge + (amount(tag, "cy") else 0.0) - radius)
+        radius = number(tag, "r") else panic("a circle has a radius")
+        top = min(top, edge + (number(tag, "cy") else 0.0) - radius)
       }
       "" | "animateTransform" => {}
       else => panic("this shape can't be measured")
@@ -105,7 +101,7 @@ pub fn view_box(svg: Str) -> Bounds {
 // The room that each centered line of text takes in bold Verdana, the widest font that's asked for.
 pub fn text_bounds(svg: Str) -> List<Bounds> {
   svg.split('<').filter(tag => tag.starts_with("text ")).map(tag => {
-    [x, y, size] = ["x", "y", "font-size"].filter_map(attribute => amount(tag, attribute))
+    [x, y, size] = ["x", "y", "font-size"].filter_map(attribute => number(tag, attribute))
       else panic("a line has a place and a size")
     text = tag.cut('>').1 else panic("a tag ends")
     reach = size * text.char_list().sum(c => most_ems(c)) / 2.0
