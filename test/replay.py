@@ -11,9 +11,11 @@ DAWN, DUSK, LAST = 4, 148, 160
 CENTERS = {"west": (314, 396), "east": (886, 396)}
 COUNTS = {"#whorl": 1, "#parting": -1, "#great": 2}
 NOUNS = {2: "great cowlick", 1: "whorl", -1: "parting"}
-COLORS = {"Esther": "#ffc933", "Chase": "#ff6b5e", "Echo": "#52c7ff", "Wisp": "#e3d5ff",
-          "Mary": "#ff8ad8", "Doodle": "#9be564", "Sage": "#3ee0c0", None: "#4a3f75"}
-ORANGE, VIOLET = "#ff8a1f", "#9078ff"
+RESIDENT_COLORS = {"Esther": "#ffc933", "Chase": "#ff6b5e", "Echo": "#52c7ff", "Wisp": "#e3d5ff",
+                   "Mary": "#ff8ad8", "Doodle": "#9be564", "Sage": "#3ee0c0"}
+ORANGE, VIOLET = "#ff8a1f", "#9078ff"  # A guest wears one of these.
+NOBODYS_COLOR = "#4a3f75"  # For a cell of the strip that neither keeper scored.
+ALL_COLORS = {*RESIDENT_COLORS.values(), ORANGE, VIOLET, NOBODYS_COLOR}
 GUESTS = """
 keeper Nora: mows, unless she's winning
   tufted behind: firm -40 0 to 40 0 at tuft
@@ -22,6 +24,17 @@ keeper Nora: mows, unless she's winning
 keeper WWWWWWWWWW: WWWWWWWWWW  </text> & 'é' WWWWWWWWWWWWWWWWWWW
   always: firm 0 -100 to 0 100, like doodle
 """
+
+# Each run's arguments, and the colors that its guests should wear.
+RUNS = [
+    ([], {}),                  # The whole field.
+    (["--seed", "4"], {}),     # A tie on time, which the east wins.
+    (["--seed", "21"], {}),    # One that the west wins.
+    (["wisp", "sage"], {}),    # A rout.
+    (["doodle", "mary"], {}),  # Curved strokes.
+    (["--guests", "guests.txt", "nora", "sage"], {"Nora": ORANGE}),
+    (["--guests", "guests.txt", "nora", "wwwwwwwwww"], {"WWWWWWWWWW": ORANGE, "Nora": VIOLET}),
+]
 
 
 def tag(element):
@@ -58,6 +71,18 @@ def shortest(degrees):
     return (degrees + 180) % 360 - 180
 
 
+class Results:
+    """What a run printed about its closest match. Names and colors are looked up by half."""
+
+    def __init__(self, printed, guest_colors):
+        self.printed = printed
+        *_, pairing, self.verdict, _ = printed.splitlines()
+        self.names = re.search(r"was (?P<west>\w+) \(west\) against (?P<east>\w+) \(east\)", pairing).groupdict()
+        self.colors = {half: (RESIDENT_COLORS | guest_colors)[name] for half, name in self.names.items()}
+        [self.winner] = [half for half, name in self.names.items() if f"{name} won" in self.verdict]
+        [self.loser] = CENTERS.keys() - {self.winner}
+
+
 class Replay:
     def __init__(self, path):
         self.svg = xml.parse(path).getroot()
@@ -75,6 +100,10 @@ class Replay:
 
     def is_smooth(self, half, tick):
         return all(math.dist(at, CENTERS[half]) > 257 for at, _ in self.tufts(tick))
+
+    def minutes_smooth(self, half, tick):
+        """What the half has earned by this tick, going by the tufts."""
+        return 5 * sum(self.is_smooth(half, each) for each in range(DAWN + 1, min(tick, DUSK) + 1))
 
     def winding(self, center, radius, tick):
         """How many times the dashes turn around, along a ring.
@@ -141,20 +170,17 @@ def check_halos(replay):
             assert has_halo == (replay.is_smooth(half, tick) and tick <= DUSK), (half, tick)
 
 
-def check_the_scoreboard(replay, names):
+def check_the_scoreboard(replay, results):
     """The clock, the count, both scores and the strip all keep up with the tufts."""
     *cells, cover = replay.parts["scoreboard"][-1]
     assert len(cells) == DUSK - DAWN
     uncovered = [x for [x] in track(cover)]
-    minutes = dict.fromkeys(names, 0)
     for tick in range(LAST + 1):
         legs = min(max(tick - DAWN, 0), DUSK - DAWN)
         assert [cell for cell in cells if float(cell.get("x")) < uncovered[tick]] == cells[:legs], tick
         if DAWN < tick <= DUSK:
-            scorer = next((half for half in names if replay.is_smooth(half, tick)), None)
-            assert cells[legs - 1].get("fill") == COLORS[names.get(scorer)], tick
-            if scorer:
-                minutes[scorer] += 5
+            scorer = next((half for half in CENTERS if replay.is_smooth(half, tick)), None)
+            assert cells[legs - 1].get("fill") == results.colors.get(scorer, NOBODYS_COLOR), tick
 
         clock, tally, *captions = replay.shown("scoreboard", "text", tick)
         assert clock.text == f"{6 + legs // 12:02}:{legs % 12 * 5:02}", tick
@@ -162,25 +188,24 @@ def check_the_scoreboard(replay, names):
         terms = re.findall(r"(\d+) (great cowlick|whorl|parting)", tally.text)
         assert set(terms) == {(str(counts.count(count)), NOUNS[count]) for count in counts}, tick
         assert tally.text.endswith(" = 2"), tick
-        for (half, name), score in zip(names.items(), captions[::2], strict=True):
-            assert score.text == f"{name} · {minutes[half] // 60}h {minutes[half] % 60:02}m smooth", tick
+        for (half, name), score in zip(results.names.items(), captions[::2], strict=True):
+            minutes = replay.minutes_smooth(half, tick)
+            assert score.text == f"{name} · {minutes // 60}h {minutes % 60:02}m smooth", tick
             assert abs(float(score.get("x")) - CENTERS[half][0]) < 100
 
 
-def check_who_is_who(replay, names, printed):
+def check_who_is_who(replay, results):
     """A keeper's figure and score have that keeper's color and habit, and never the other's."""
-    scores = [group for group in replay.parts["scoreboard"] if group.get("fill") in COLORS.values()]
-    for (half, name), score in zip(names.items(), scores, strict=True):
+    scores = [group for group in replay.parts["scoreboard"] if group.get("fill") in ALL_COLORS]
+    for (half, name), score in zip(results.names.items(), scores, strict=True):
         paints = {each.get(paint) for each in replay.parts[half].iter() for paint in ("fill", "stroke")}
-        assert paints & set(COLORS.values()) == {COLORS[name]}, name
-        assert score.get("fill") == COLORS[name] and name in "".join(score.itertext())
-        assert re.search(rf"^\d  {name} .*  {re.escape(score[-1].text)}$", printed, re.MULTILINE), name
+        assert paints & ALL_COLORS == {results.colors[half]}, name
+        assert score.get("fill") == results.colors[half] and name in "".join(score.itertext())
+        assert re.search(rf"^\d  {name} .*  {re.escape(score[-1].text)}$", results.printed, re.MULTILINE), name
 
 
-def check_the_caption(replay, names, printed):
-    verdict = printed.splitlines()[-2]
-    [loser] = [name for name in names.values() if f"{name} won" not in verdict]
-    ending = [f"{loser} sits down beside the tuft.", verdict]
+def check_the_caption(replay, results):
+    ending = [f"{results.names[results.loser]} sits down beside the tuft.", results.verdict]
     for tick, expected in ((0, ["The Cowlick That Stayed"]), (LAST, ending)):
         in_the_sky = [each.text for each in visible(replay.layers, tick)
                       if tag(each) == "text" and float(each.get("y")) < 100]
@@ -266,51 +291,35 @@ def check_nightfall(replay):
     assert math.dist(pool, (x, y)) < 60 and math.dist(pool, ahead) < 60
 
 
-def check_score_and_ending(replay, printed):
-    scores = re.findall(r"(\*?)(\d+)-(\d+)(\*?)", printed)
-    closest = min(abs(int(west) - int(east)) for _, west, east, _ in scores)
-    names = re.search(r"was (\w+) \(west\) against (\w+) \(east\)", printed).groups()
-    words = [text.text for text in replay.shown("scoreboard", "text", LAST)]
-    minutes = []
-    for name, center in zip(names, CENTERS.values()):
-        smooth = 5 * sum(all(math.dist(at, center) > 257 for at, _ in replay.tufts(tick))
-                         for tick in range(DAWN + 1, DUSK + 1))
-        assert f"{name} · {smooth // 60}h {smooth % 60:02}m smooth" in words, (name, smooth, words)
-        minutes.append(smooth)
-    assert abs(minutes[0] - minutes[1]) == closest
-    assert f"{minutes[0]}-{minutes[1]}" in printed and "18:00" in words
+def check_it_is_the_closest_match(replay, results):
+    """The tufts give a score that's in the printed grid, and no score there has a smaller margin."""
+    grid = [(int(west), int(east)) for west, east in re.findall(r"(\d+)-(\d+)", results.printed)]
+    west, east = (replay.minutes_smooth(half, LAST) for half in CENTERS)
+    assert (west, east) in grid
+    assert abs(west - east) == min(abs(first - second) for first, second in grid)
 
-    winner = re.search(r"(\w+) won", printed).group(1)
-    for name, half in zip(names, CENTERS):
-        poses = {group.get("class") for group in replay.shown(half, "g", LAST)} - {None}
-        assert poses == {"cheering" if name == winner else "sitting"}
-        if name != winner:
-            seat = track(replay.parts[half])[LAST]
-            assert any(math.dist(seat, at) < 70 for at, _ in replay.tufts(LAST))
+
+def check_the_ending(replay, results):
+    """The winner cheers, and the loser sits beside a tuft."""
+    for half, pose in ((results.winner, "cheering"), (results.loser, "sitting")):
+        assert {group.get("class") for group in replay.shown(half, "g", LAST)} - {None} == {pose}, half
+    seat = track(replay.parts[results.loser])[LAST]
+    assert any(math.dist(seat, at) < 70 for at, _ in replay.tufts(LAST))
 
 
 with open("guests.txt", "w", encoding="utf-8") as file:
     file.write(GUESTS)
 
-# The whole field, a tie on time for each side, a rout, curved strokes, and a guest against each kind.
-for arguments in ([], ["--seed", "4"], ["--seed", "21"], ["wisp", "sage"], ["doodle", "mary"],
-                  ["--guests", "guests.txt", "nora", "sage"],
-                  ["--guests", "guests.txt", "nora", "wwwwwwwwww"]):
+for arguments, guest_colors in RUNS:
     printed = subprocess.check_output([os.environ["PROGRAM"], *arguments], text=True)
-    replay = Replay("cowlick.svg")
+    replay, results = Replay("cowlick.svg"), Results(printed, guest_colors)
     check_tufts_match_the_dashes(replay)
     check_strokes_turn_the_dashes(replay)
-    check_score_and_ending(replay, printed)
-    names = dict(zip(CENTERS, re.search(r"was (\w+) \(west\) against (\w+)", printed).groups()))
-    if set(names.values()) == {"Nora", "Sage"}:
-        COLORS["Nora"] = ORANGE
-    elif "Nora" in names.values():
-        COLORS.update({names["west"]: ORANGE, names["east"]: VIOLET})
     check_the_trail_is_under_the_keeper(replay)
     check_halos(replay)
-    check_the_scoreboard(replay, names)
-    check_who_is_who(replay, names, printed)
-    check_the_caption(replay, names, printed)
+    check_the_scoreboard(replay, results)
+    check_who_is_who(replay, results)
+    check_the_caption(replay, results)
     check_the_sky_fills_the_picture(replay)
     check_the_still_picture(replay)
     check_tufts_slide_on_time(replay)
@@ -318,3 +327,5 @@ for arguments in ([], ["--seed", "4"], ["--seed", "21"], ["wisp", "sage"], ["doo
     check_dashes_turn_and_change_color(replay)
     check_keepers_face_forward(replay)
     check_nightfall(replay)
+    check_it_is_the_closest_match(replay, results)
+    check_the_ending(replay, results)
