@@ -1,5 +1,8 @@
 #!/usr/bin/env python3
-"""Watches the built program's replay as a viewer would, and compares it with the printed results."""
+"""Watches the built program's replay as a viewer would, and compares it with the printed results.
+
+The numbers here repeat the program's on purpose, so that a slip in one doesn't change the other.
+"""
 import functools
 import math
 import os
@@ -7,8 +10,17 @@ import re
 import subprocess
 import xml.etree.ElementTree as xml
 
+# The film's clock counts ticks. Each is one leg of a stroke, and five minutes of the day.
 DAWN, DUSK, LAST = 4, 148, 160
+TICK_SECONDS = 0.35
+STROKES, LEGS_PER_STROKE = 36, 4
+
+# Places and lengths are in pixels.
 CENTERS = {"west": (314, 396), "east": (886, 396)}
+MAP_RADIUS = 256
+FRINGE_RADIUS = MAP_RADIUS + 24  # The hairs around the rim end here, and only a halo goes further.
+ELBOW_ROOM = 66  # How far to the side of the tuft's root the loser sits.
+
 COUNTS = {"#whorl": 1, "#parting": -1, "#great": 2}
 NOUNS = {2: "great cowlick", 1: "whorl", -1: "parting"}
 RESIDENT_COLORS = {"Esther": "#ffc933", "Chase": "#ff6b5e", "Echo": "#52c7ff", "Wisp": "#e3d5ff",
@@ -99,7 +111,8 @@ class Replay:
                 for use in self.shown("tufts", "use", tick)]
 
     def is_smooth(self, half, tick):
-        return all(math.dist(at, CENTERS[half]) > 257 for at, _ in self.tufts(tick))
+        # A tuft on the border may be rounded to just outside its map.
+        return all(math.dist(at, CENTERS[half]) > MAP_RADIUS + 1 for at, _ in self.tufts(tick))
 
     def minutes_smooth(self, half, tick):
         """What the half has earned by this tick, going by the tufts."""
@@ -111,8 +124,9 @@ class Replay:
         The ring steps further than from a hair to its neighbor. So about one in 10,000 miscounts at
         the sharp edge of a stroke, where rings a few pixels to either side are right.
         """
+        half_width = 14  # The dashes this near the ring are enough to go all the way round it.
         ring = sorted((math.atan2(at[1] - center[1], at[0] - center[0]), turns[tick][0])
-                      for at, turns in self.dashes if abs(math.dist(at, center) - radius) < 14)
+                      for at, turns in self.dashes if abs(math.dist(at, center) - radius) < half_width)
         return round(sum(shortest(ring[i][1] - ring[i - 1][1]) for i in range(len(ring))) / 360)
 
 
@@ -122,29 +136,30 @@ def check_tufts_match_the_dashes(replay):
         tufts = replay.tufts(tick)
         assert sum(count for _, count in tufts) == 2, tick
         for center in CENTERS.values():
-            for radius in (110, 220):
+            for radius in (110, 220):  # One around the middle of the map, and one near its rim.
                 # A ring that passes through a cowlick has no winding to speak of. The great
                 # cowlick's eyes may be some 60 pixels from its tuft.
                 if all(abs(math.dist(at, center) - radius) > 40 * abs(count) for at, count in tufts):
                     inside = sum(count for at, count in tufts if math.dist(at, center) < radius)
                     assert replay.winding(center, radius, tick) == inside, (tick, center, radius)
                     rings += 1
-    assert rings > 2 * LAST
+    assert rings > 2 * LAST  # About half of the rings, at least, have to be counted.
 
 
 def check_strokes_turn_the_dashes(replay):
     """The dash under the middle of a firm stroke ends up lying the way that the keeper went."""
     errors = []
-    for turn in range(36):
+    for turn in range(STROKES):
         path = track(replay.parts["east" if turn % 2 else "west"])
-        tick = DAWN + 4 * turn + 2
+        tick = DAWN + LEGS_PER_STROKE * turn + 2
         start, end = path[tick - 1], path[tick + 1]
-        if math.dist(start, end) > 60:
+        if math.dist(start, end) > 60:  # A shorter one, such as Wisp's pat, may turn nothing.
             _, turns = min(replay.dashes, key=lambda dash: math.dist(dash[0], path[tick]))
             way = math.degrees(math.atan2(end[1] - start[1], end[0] - start[0]))
             errors.append(abs(shortest(turns[tick + 1][0] - way)))
 
-    # One stroke doesn't always overcome hair that's firmly set the other way.
+    # One stroke doesn't always overcome hair that's firmly set the other way. So of 15 strokes or
+    # more, which is most of one keeper's, the middle one has to be right to within 15 degrees.
     assert len(errors) >= 15 and sorted(errors)[len(errors) // 2] < 15, errors
 
 
@@ -153,10 +168,10 @@ def check_the_trail_is_under_the_keeper(replay):
     for tick in range(LAST + 1):
         trails = [numbers(trail.get("points")) for trail in replay.shown("figures", "polyline", tick)]
         if DAWN <= tick < DUSK:
-            turn = (tick - DAWN) // 4
-            steps = paths[turn % 2][DAWN + 4 * turn:][:5]
+            turn = (tick - DAWN) // LEGS_PER_STROKE
+            steps = paths[turn % 2][DAWN + LEGS_PER_STROKE * turn:][:LEGS_PER_STROKE + 1]
             assert trails == [sum(steps, [])], tick
-            assert all(math.dist(step, CENTERS["east" if turn % 2 else "west"]) < 256 for step in steps)
+            assert all(math.dist(step, CENTERS["east" if turn % 2 else "west"]) < MAP_RADIUS for step in steps)
         else:
             assert trails == [], tick
 
@@ -166,7 +181,7 @@ def check_halos(replay):
     for half, center in CENTERS.items():
         [ground] = [layer for layer in replay.layers if numbers(layer.get("transform", "")) == list(center)]
         for tick in range(LAST + 1):
-            has_halo = any(float(each.get("r", 0)) > 280 for each in visible(ground, tick))
+            has_halo = any(float(each.get("r", 0)) > FRINGE_RADIUS for each in visible(ground, tick))
             assert has_halo == (replay.is_smooth(half, tick) and tick <= DUSK), (half, tick)
 
 
@@ -191,7 +206,7 @@ def check_the_scoreboard(replay, results):
         for (half, name), score in zip(results.names.items(), captions[::2], strict=True):
             minutes = replay.minutes_smooth(half, tick)
             assert score.text == f"{name} · {minutes // 60}h {minutes % 60:02}m smooth", tick
-            assert abs(float(score.get("x")) - CENTERS[half][0]) < 100
+            assert abs(float(score.get("x")) - CENTERS[half][0]) < 100  # It's under its own map.
 
 
 def check_who_is_who(replay, results):
@@ -207,6 +222,7 @@ def check_who_is_who(replay, results):
 def check_the_caption(replay, results):
     ending = [f"{results.names[results.loser]} sits down beside the tuft.", results.verdict]
     for tick, expected in ((0, ["The Cowlick That Stayed"]), (LAST, ending)):
+        # The maps begin at a y of 140, and all other words are below them.
         in_the_sky = [each.text for each in visible(replay.layers, tick)
                       if tag(each) == "text" and float(each.get("y")) < 100]
         assert in_the_sky == expected, in_the_sky
@@ -228,12 +244,13 @@ def check_the_still_picture(replay):
         for child in element:
             is_gesture = child.get("repeatDur") or child.get("repeatCount")
             if child.get("values") and not is_gesture:
-                assert (child.get("dur"), child.get("fill"), child.get("begin")) == ("56s", "freeze", None)
+                assert child.get("dur") == f"{LAST * TICK_SECONDS:g}s"
+                assert (child.get("fill"), child.get("begin")) == ("freeze", None)
                 last = child.get("values").split(";")[-1]
                 still = f"{child.get('type')}({last})" if child.get("type") else last
                 assert element.get(child.get("attributeName")) == still
                 followers += 1
-    assert followers > 2 * len(replay.dashes)
+    assert followers > 2 * len(replay.dashes)  # Each dash has a turn and a color.
 
 
 def check_tufts_slide_on_time(replay):
@@ -241,7 +258,8 @@ def check_tufts_slide_on_time(replay):
     for tick in range(LAST):
         for use in replay.shown("tufts", "use", tick):
             for slide in use:
-                assert numbers(slide.get("begin") + " " + slide.get("dur")) == [round(tick * 0.35, 2), 0.35]
+                assert numbers(slide.get("begin")) == [round(tick * TICK_SECONDS, 2)]
+                assert numbers(slide.get("dur")) == [TICK_SECONDS]
                 assert numbers(slide.get("from")) == numbers(use.get("transform"))
                 assert numbers(slide.get("to")) in [at for at, _ in replay.tufts(tick + 1)]
 
@@ -279,15 +297,19 @@ def check_keepers_face_forward(replay):
 
 def check_nightfall(replay):
     """It ends in the dark, but for a pool of light on the loser and the tuft that they face."""
-    assert sum(bytes.fromhex(replay.layers[0].get("fill")[1:])) < 3 * 128
+    assert sum(bytes.fromhex(replay.layers[0].get("fill")[1:])) < 3 * 128  # Darker than mid gray.
     [shade] = [layer for layer in replay.layers if layer.get("fill-rule") == "evenodd"]
     assert float(value_at(shade[0], DUSK)) == 0 and float(shade.get("opacity")) > 0.25
 
     pool = numbers(shade.get("d").split("M")[2])[:2]
     [loser] = [half for half in CENTERS if replay.parts[half].find(".//*[@class='sitting']") is not None]
     x, y = track(replay.parts[loser])[LAST]
-    ahead = (x - 66 if is_mirrored(replay, loser, LAST) else x + 66, y)
+    ahead = (x - ELBOW_ROOM if is_mirrored(replay, loser, LAST) else x + ELBOW_ROOM, y)
+
+    # The loser sits 2 pixels lower than the tuft's root.
     assert any(math.dist(ahead, at) < 3 for at, _ in replay.tufts(LAST))
+
+    # The pool's radius is 95, so both are well inside it.
     assert math.dist(pool, (x, y)) < 60 and math.dist(pool, ahead) < 60
 
 
@@ -304,7 +326,7 @@ def check_the_ending(replay, results):
     for half, pose in ((results.winner, "cheering"), (results.loser, "sitting")):
         assert {group.get("class") for group in replay.shown(half, "g", LAST)} - {None} == {pose}, half
     seat = track(replay.parts[results.loser])[LAST]
-    assert any(math.dist(seat, at) < 70 for at, _ in replay.tufts(LAST))
+    assert any(math.dist(seat, at) < ELBOW_ROOM + 4 for at, _ in replay.tufts(LAST))
 
 
 with open("guests.txt", "w", encoding="utf-8") as file:
