@@ -5,7 +5,6 @@ import ./film { Tick }
 import ./globe { Half }
 import ./matches { Match }
 import ./report
-import ./scoreboard { words }
 import ./scoring { Outcome }
 import ./stage { Pixel, ink, paper }
 import ./tufts
@@ -94,18 +93,17 @@ pub fn Ending.nightfall(self) -> Text {
   "{film.element("path", "d='{shade}' fill='{ink}' fill-rule='evenodd'", [darkening])}\n"
 }
 
-// The title, which gives way to the result. That stays above the tallest hat at the north pole.
+// The title, which gives way to the result. stage.stet keeps the room for both.
 pub fn Ending.caption(self) -> Text {
-  middle = stage.width / 2
   loser = @outcome.sides.on(@outcome.winner.other()).title()
   film.slides(tick => {
     if tick < film.dusk_tick {
-      "<g fill='{ink}'>{words(middle, 66, 38, "The Cowlick That Stayed")}</g>"
+      "<g fill='{ink}'>{stage.title_line.draw("The Cowlick That Stayed")}</g>"
     } else if tick < seated_tick {
       ""
     } else {
-      sits = words(middle, 12, 32, "{loser} sits down beside the tuft.")
-      "<g fill='{paper}'>{sits}{words(middle, 44, 19, report.verdict(@outcome))}</g>"
+      sits = stage.loser_line.draw("{loser} sits down beside the tuft.")
+      "<g fill='{paper}'>{sits}{stage.verdict_line.draw(report.verdict(@outcome))}</g>"
     }
   })
 }

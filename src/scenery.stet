@@ -5,7 +5,7 @@ import vectors { vec2 }
 import ./film { Cue, Tick }
 import ./globe { Half }
 import ./matches { Match }
-import ./stage { bottom, height, ink, radius, top, width }
+import ./stage { bottom, height, highest_star, ink, radius, top, width }
 
 // Dawn, morning, afternoon, sunset and dusk.
 const sky_colors: List<Cue> = [
@@ -34,9 +34,6 @@ fn sun_at(tick: Tick) -> Text {
   arch = way / (way.x.powi(6) + way.y.powi(6)).pow(1.0 / 6.0)
   stage.xy(vec2(F64(width) / 2.0 + 570.0 * arch.x, F64(stage.horizon) + 650.0 * arch.y))
 }
-
-// The stars stay below the closing caption, where they'd smudge its letters.
-const highest_star = 56
 
 fn stars() -> Text {
   var rng = random.new(2)

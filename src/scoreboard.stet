@@ -8,7 +8,7 @@ import ./globe { Half }
 import ./keepers { Keeper }
 import ./matches { Match, legs_per_day, minutes_per_leg }
 import ./scoring
-import ./stage { bottom, horizon, ink, paper, width }
+import ./stage { bottom, horizon, ink, paper, width, words }
 
 const middle = width / 2
 
@@ -39,10 +39,6 @@ pub fn draw(played: Match) -> Text {
     {clock}{tally}{score(played, :west)}{score(played, :east)}{strip(played)}</g>
 
     """
-}
-
-pub fn words(x: Int, y: Int, size: Int, text: Str) -> Text {
-  "<text x='{x}' y='{y}' font-size='{size}'>{text}</text>"
 }
 
 fn time_of_day(legs: Int) -> Text {
