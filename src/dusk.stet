@@ -67,10 +67,17 @@ pub fn Ending.last_place(self, half: Half) -> Pixel {
   places.first_where(feet => not @all_tufts.any(tuft => crowds(tuft, feet))) else places[0]
 }
 
+// Rough sizes in pixels, from the drawings in costumes.stet and tufts.stet. A reach is to either
+// side. The keeper is cheering, with a low hat, and the tuft is a whorl, less its strands' tips.
+const keeper_reach = 28.0
+const keeper_height = 80.0
+const tuft_reach = 16.0
+const tuft_height = 46.0
+
 // Whether the tuft would be partly behind a keeper who stood here.
 fn crowds(tuft: Cowlick, feet: Pixel) -> Bool {
   root = tufts.place(tuft) - feet
-  root.x.abs() < 44.0 and -80.0 < root.y < 46.0
+  root.x.abs() < keeper_reach + tuft_reach and -keeper_height < root.y < tuft_height
 }
 
 // How much of the last walk is done by `tick`, from 0 to 1.
