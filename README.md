@@ -1,21 +1,22 @@
 # The Cowlick That Stayed
 
-Two keepers share a small hairy planet, and each would like their own half to lie flat. They take
-turns with the comb, but a hairy ball can't be combed smooth, so the cowlick only slides away,
-splits into whorls or gathers itself up again. This command plays every pairing of seven keepers
-from both sides, prints the standings, and saves the closest match as an animated SVG.
+This command holds a combing tournament on a small hairy planet. Two keepers share the planet, and
+each would like their own half to lie flat. But a hairy ball can't be combed smooth, so the cowlick
+only slides away, splits into whorls or gathers itself up again. The command plays every pairing of
+the keepers from both sides, prints the standings, and saves the closest match as an animated SVG.
+You can watch how simple habits fare against each other, and write keepers of your own to beat them.
 
-    stet build                              # writes tmp/main
-    tmp/main                                # prints the standings, and saves cowlick.svg
-    tmp/main --seed 4                       # another morning, and other whims
-    tmp/main esther doodle --out duel.svg   # only these keepers, named in any case
-    tmp/main --guests guests.txt            # keepers of your own play too
+## The game
+The planet has 812 hairs, at the corners of 1,620 triangular patches. If the hair makes a full turn
+around a patch, there's a cowlick on it. That's a whorl (+1) or, if it turns the other way, a parting
+(-1). Two whorls close together are the great cowlick (+2). The cowlicks always total two.
 
-An option that's given twice, by either spelling, is refused with exit code 2.
+A match lasts from 06:00 to 18:00, and the great cowlick starts it alone in the west. The keepers take
+turns, west first, until they've made 36 strokes. A stroke has four legs of five minutes each. After
+each leg, a half with no cowlick on it is smooth, and earns those minutes. The keeper with more minutes
+wins, and a tie goes to the one whose half was smooth last. NOTES.md has the finer rules.
 
-Open the SVG in a browser. It plays once, for about a minute, and ends at dusk with the loser
-sitting beside the tuft. Each dash is one hair, colored by the way that it points. White tufts mark
-the cowlicks, and a half has a halo while it's smooth.
+Seven keepers live on the planet.
 
 | Keeper | Habit |
 |-|-|
@@ -26,6 +27,47 @@ the cowlicks, and a half has a halo while it's smooth.
 | mary | combs the last stroke backward |
 | doodle | draws curls wherever she likes |
 | sage | thinks of three strokes, and makes the best |
+
+## Running a tournament
+Build the program, and then play Chase against Echo.
+
+    stet build
+    tmp/main --seed 2 chase echo
+
+The second command prints this.
+
+    Minutes smooth, west-east. A star marks the winner.
+    West \ East  Chase     Echo
+    Chase        -         320-345*
+    Echo         255-390*  -
+
+    Standings after 2 matches
+       Keeper   Smooth  Won  Lost  Habit
+    1  Chase   11h 50m    1     1  chases the nearest tuft
+    2  Echo    10h 00m    1     1  copies the last stroke
+
+    The closest match was Chase (west) against Echo (east).
+    Echo won by 25 minutes, after 32 passes of the cowlick.
+    Its replay is in cowlick.svg.
+
+In the grid, the row is the keeper in the west, and the column is the keeper in the east. So
+`320-345*` says that Chase's half was smooth for 320 minutes and Echo's for 345, and that Echo won.
+The standings add up each keeper's minutes, as in 320 and 390 for Chase, and go by that time and then
+by wins. The closest match is the one with the smallest margin. A pass is all of the cowlick going from
+one half to the other.
+
+Open cowlick.svg in a browser. It plays once, for about a minute, and ends at dusk with the loser
+sitting beside the tuft. Each dash is one hair, colored by the way that it points. White tufts mark
+the cowlicks, and a half has a halo while it's smooth.
+
+Here are other ways to run it. The same command always gives the same tournament.
+
+    tmp/main                                # All seven play, with seed 1.
+    tmp/main --seed 4                       # The morning's hair and the keepers' whims change.
+    tmp/main esther doodle --out duel.svg   # Only these two play, and the replay has another name.
+
+Keepers may be named in any case and any order, and one who's named twice enters once. An option
+that's given twice, by either spelling, is refused with exit code 2.
 
 ## Saving the replay
 An ordinary file that's already there is replaced only if it's empty or is a replay, whatever its
@@ -79,12 +121,6 @@ A file with a mistake is refused whole, with exit code 2 and a message that give
 first one. A file that can't be read exits with 1. If the replay would be saved over the guests' file,
 however its path is spelled, the command is refused with exit code 2, and the file is left as it is.
 In the replay, guests wear top hats.
-
-## The game
-The planet has 812 hairs, at the corners of 1,620 triangular patches. If the hair makes a full turn
-around a patch, that's a whorl (+1) or, turning the other way, a parting (-1). Two whorls close
-together are the great cowlick (+2). A match has 36 strokes, from 06:00 to 18:00, and every five
-minutes a half with no cowlick on it earns those minutes. NOTES.md has the finer rules.
 
 ## What's proved, and what's only tested
 These rules are proved, apart from what's marked as only tested. It isn't proved that the program
