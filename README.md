@@ -123,89 +123,55 @@ however its path is spelled, the command is refused with exit code 2, and the fi
 In the replay, guests wear top hats.
 
 ## What's proved, and what's only tested
-These rules are proved, apart from what's marked as only tested. It isn't proved that the program
-always finishes, or that it never crashes.
+`stet prove` checks the proofs, and `stet test --scripts` runs the tests. It isn't proved that the
+program always finishes, or that it never crashes.
 
-**The cowlicks**
+### Proved
+These rules are proved, but some rest on parts that are only tested, which the next list names. For
+instance, it's proved which strokes change the hair, but not what a stroke does to it.
 
-The geometry under these rules is only tested: where the patches lie, which way a hair points, how
-north differs from one hair to the next, and distances and midpoints on the ball.
-- However the hair lies, the cowlicks total two, and the two halves are never smooth at once.
-- A patch counts +1, -1 or 0, which is how many full turns its three hairs make on a walk around it.
-- Each patch that counts +1 or -1 belongs to exactly one cowlick, and no other patch belongs to any.
-  A half is smooth exactly when it has no such patch.
-- A whorl stands on a patch of +1, and a parting on one of -1. The great cowlick stands midway between
-  two whorls that are on one half and within 36 degrees. Two such whorls stay apart only if one has
-  gathered with another that's at least as near.
+- **Cowlicks.** They total two however the hair lies, so the halves are never both smooth. Each patch
+  that the hair turns around belongs to exactly one of them, and no other patch belongs to any.
+- **Matches.** The keepers take turns, and choose each stroke from the true state of the match. Every
+  step is inside the rim of their map. The hair changes only during the recorded strokes, and a
+  result depends only on the two keepers and the seed.
+- **Guests.** A guest's move comes from their first rule whose words are all true, and goes round by
+  their count of strokes. One whose only rule is `always: like sage` makes Sage's very stroke. An
+  accepted file has one to eight guests, and nobody plays once a mistake is found in it.
+- **Results.** If the names are accepted, just those keepers enter, and every two play once from each
+  side. A half scores five minutes for each leg that ends with it smooth, and the winner is the one with more,
+  or in a tie the one who was smooth last. The standings add up those scores, and go by time and then
+  by wins. The closest match has the smallest margin.
+- **The replay.** The match that's drawn has the sides and result of the closest one. The tuft that's
+  picked for the loser is the one nearest the middle of their half.
+- **Saving.** One save is all that can change a file. It's made only after checks have said that its
+  path isn't the guests' file, and that any ordinary file there is empty or a replay.
 
-**A match**
-- The morning's hair depends on the seed alone, and has just the great cowlick, in the west. That's
-  checked on every run, and a morning that fails is drawn again. That one is found is only tested.
-- The keepers take turns, west first, and each recorded stroke is the one that its keeper chose. They
-  choose from the true state of the match: the hair, its cowlicks, the last stroke, how many strokes
-  they've made, the score and their opponent. The habits of the seven are only tested.
-- The hair that's scored changes only by the recorded strokes, one leg at a time, and its cowlicks are
-  found afresh after each leg. What a leg does to the hair, including where the comb lands and how
-  the hair settles, is only tested.
-- Each of a stroke's five steps is inside the rim of its keeper's map. That the rim is the border of
-  their half is only tested.
+### Only tested
+- **Cowlicks.** The geometry is only tested: the patches' places, the hairs' directions, and distances.
+- **Matches.** Tests cover the habits of the seven, what a stroke does to the hair, how the hair
+  settles, and that a map's rim is the border of its half.
+- **Guests.** Tests cover reading the file, finding its first mistake, and turning a move into a
+  stroke. They also show that a guest who's always like Sage plays her whole match. It isn't proved
+  that a guest plays the same when their place in the file changes.
+- **Results.** Tests cover reading and following the command line, matching and refusing names,
+  counting passes, the order of keepers who are level, and that a command always gives the same bytes.
+- **Output.** All printing and drawing is only tested, as are the messages and the exit codes.
+  test/replay.py reads the SVG back as a viewer would, and compares it with the printed results.
+- **Saving.** Tests cover telling a replay from other bytes, following links and other spellings of a
+  path, and that the replay does get saved.
 
-**Guests**
+### Checked in other ways
+- As the program is built, it's checked that the patches make a closed ball, and that east turns twice
+  in all over it. The proofs about cowlicks rest on that. The compiler also checks that the program
+  never reads the clock or the machine's randomness.
+- In every match, it's checked that the morning has just the great cowlick, in the west, or else it's
+  drawn again. It's also checked that a half was smooth at some time, and that no keeper aims absurdly
+  far off their map.
 
-Reading the file is only tested: that a good one is accepted, that its rules are read as they were
-written, and that a bad one is refused at its first mistake.
-- A guest's move comes from their first rule whose words are all true, or else from `always`. That
-  rule's moves go round by the count of all the guest's strokes. Turning the move into a stroke is
-  only tested, whether it's `firm`, `light` or `like`, except for a twin.
-- A twin is a guest whose only rule is `always: like NAME`. They make the very stroke that NAME would
-  in their place. That whole matches then come out alike is only tested.
-- `against NAME` is true exactly when the opponent is NAME, or a twin of NAME.
-- A match's result depends on its two keepers and the seed alone, so entering a guest changes no
-  other match. It isn't proved that a guest plays the same when their place in the file changes.
-- A file that's accepted has one to eight guests. Once a mistake is found in it, nobody plays.
-- The replay is saved only after a check has said that its path isn't the guests' file. That the check
-  is right, through links and other spellings, is only tested, as are the exit code and the message.
-
-**The results**
-
-Reading the command line is only tested, and so is handing its seed, guests and entrants to the
-tournament.
-- If the names are accepted, just those keepers enter, or everyone if no names are given. At least two
-  different keepers enter. Matching a name to a keeper, the order of entry, and which names are
-  refused are only tested.
-- Every two entrants play exactly once from each side, all with the same seed.
-- A half scores five minutes for each leg that ends with it smooth. The two scores never add up to
-  more than the day, the winner never has less than the loser, and a tie goes to the half that was
-  smooth last.
-- The standings have one row for each keeper who played, with all of their minutes, wins and losses.
-  They go by time, and then by wins. That keepers who are still level go in the order of the table of
-  the seven, and then of the guests' file, is only tested.
-- The closest match has the smallest margin. Among equals, it's the first with the most passes of the
-  cowlick. Counting the passes is only tested.
-- The standings and the replay come from the same tournament, and the match that's replayed has the
-  same sides and result as its closest. That they're printed and saved at all is only tested.
-- The tuft that's picked for the loser to sit beside is the cowlick nearest the middle of their half
-  at dusk. Measuring how near is only tested.
-
-**Saving**
-- One save is all that can change a file. It's made only if no ordinary file was found at its path, or
-  that file was read and found to be empty or a replay. What another program writes there in the
-  instant between the look and the save isn't protected. Telling a replay from other bytes is only
-  tested, as are following links, the exit codes, the messages, and that a replay does get replaced.
-
-The proofs about the cowlicks rest on checks that run as the program is built: that the patches fit
-edge to edge into a closed ball, and that the direction east makes two full turns in all over it. The
-compiler also checks that the program never reads the clock or the machine's randomness. Two things
-are checked in every match: that a half was smooth at some time, and that no keeper aims absurdly far
-off their map.
-
-Also only tested: that the same command gives the same bytes, and all of the printing and drawing.
-The tests in src/ compare the trail, the keepers, the combs, the dashes and the tufts with a real
-match at every tick. They also check that the closing caption is above every hat and tuft, with a tuft
-on each patch in turn, and that the widest names fit in the picture, going by rough widths for the
-letters of bold Verdana. test/replay.py reads the built program's SVG back as a viewer would. It checks
-the tufts against the dashes, the dashes and the trail against the keepers' paths, the halos and the
-scoreboard against the tufts, and the ending and its caption against the printed results. It also
-checks that a viewer that can't animate gets the last scene. No test plays the SVG in a browser, or
-judges how the scenery and the costumes look. A guest's words are given a length that fits the
-scoreboard, which relies on the viewer to follow SVG's `textLength`, as browsers do.
+### Not covered
+- What another program writes to the replay's path, in the instant between the check and the save,
+  isn't protected.
+- No test plays the SVG in a browser, or judges how it looks. The caption's fit is tested with rough
+  widths for its letters, and a guest's words fit only in a viewer that follows SVG's `textLength`, as
+  browsers do.
