@@ -139,9 +139,9 @@ instance, it's proved which strokes change the hair, but not what a stroke does 
   their count of strokes. One whose only rule is `always: like sage` makes Sage's very stroke. An
   accepted file has one to eight guests, and nobody plays once a mistake is found in it.
 - **Results.** If the names are accepted, just those keepers enter, and every two play once from each
-  side. A half scores five minutes for each leg that ends with it smooth, and the winner is the one with more,
-  or in a tie the one who was smooth last. The standings add up those scores, and go by time and then
-  by wins. The closest match has the smallest margin.
+  side. A half scores five minutes for each leg that ends with it smooth. The winner has more minutes,
+  or in a tie was smooth last. The standings add up those scores, and go by time and then by wins. The
+  closest match has the smallest margin.
 - **The replay.** The match that's drawn has the sides and result of the closest one. The tuft that's
   picked for the loser is the one nearest the middle of their half.
 - **Saving.** One save is all that can change a file. It's made only after checks have said that its
@@ -154,8 +154,9 @@ instance, it's proved which strokes change the hair, but not what a stroke does 
 - **Guests.** Tests cover reading the file, finding its first mistake, and turning a move into a
   stroke. They also show that a guest who's always like Sage plays her whole match. It isn't proved
   that a guest plays the same when their place in the file changes.
-- **Results.** Tests cover reading and following the command line, matching and refusing names,
-  counting passes, the order of keepers who are level, and that a command always gives the same bytes.
+- **Results.** Tests cover reading and following the command line, matching and refusing names, the
+  order of play, counting passes, the order of keepers who are level, and that a command always gives
+  the same bytes.
 - **Output.** All printing and drawing is only tested, as are the messages and the exit codes.
   test/replay.py reads the SVG back as a viewer would, and compares it with the printed results.
 - **Saving.** Tests cover telling a replay from other bytes, following links and other spellings of a
